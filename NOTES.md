@@ -1,0 +1,24 @@
+# Notes
+
+## Open questions
+- **What can a subject gain?** SPEC.md asks for the results "gained or lost", and also forbids any
+  book to appear under a new subject. So `gained` is counted, and is always 0. The report also gives
+  the books that added tags kept under each subject, and those tagged with it directly, which can grow.
+- **Is a route through an accidental loop worth keeping?** SPEC.md lets only the two limits take a
+  route away, so it's kept, by an added tag if need be. That can put a narrow subject on many broad
+  books. To avoid it, mend the loop in the thesaurus and run again.
+- **May a cataloger's tag be dropped?** We say yes, when the book is at its limit and a narrower tag
+  still shows it under that subject. Otherwise it would lose a route that the limit doesn't force.
+- **Is a loss "forced" in the chosen tree, or in every possible tree?** We say the chosen one. Books
+  compete for parents, and there are too many trees to try. The search stops when no change of one
+  subject's parent, or of one loop's top, would do better.
+
+## Rules that must always hold
+A book has a *route* from a subject if browsing that subject, with all that's below it, finds the book.
+
+1. Every old subject leads to exactly one surviving subject.
+2. The tree has no loops, gives a subject at most one parent, and is no deeper than the depth limit.
+3. No book appears under a subject that it couldn't be reached from before.
+4. No book has more tags than its limit.
+5. A book loses a route from a surviving subject only if no tags within its limit could keep them all.
+6. A subject is folded away only if every way down to it from a top subject is over the depth limit.
