@@ -1,0 +1,61 @@
+// The old thesaurus: a web in which a subject may have several broader subjects, and even loops.
+
+// A subject's position in the thesaurus.
+pub type Subject = u32
+
+pub type Thesaurus { pub readonly broader: List<List<Subject>> }
+
+pub fn Thesaurus.new(take broader: List<List<Subject>>) -> Thesaurus { Thesaurus { broader } }
+
+pub fn Thesaurus.size(self) -> Size { @broader.size }
+
+pub fn Thesaurus.subjects(self) -> List<Subject> { List.filled_by(@size(), at => u32(at)) }
+
+// Whether `routes` has just the subjects from which browsing finds a book with these tags.
+pub spec fn Thesaurus.are_routes(self, tags: [Subject], routes: [Subject]) -> Bool {
+  (every tag in tags { routes.has(tag) })
+    and @has_all_broader(routes)
+    and @all_lead_down_to(tags, routes)
+}
+
+pub spec fn Thesaurus.has_link(self, subject: Subject, parent: Subject) -> Bool {
+  subject < @broader.size and @broader[subject].has(parent)
+}
+
+pub spec fn Thesaurus.has_all_broader(self, subjects: [Subject]) -> Bool {
+  every subject in subjects {
+    subject < @broader.size and every parent in @broader[subject] { subjects.has(parent) }
+  }
+}
+
+// Each subject is a tag or is directly above an earlier one, so a loop can't vouch for itself.
+spec fn Thesaurus.all_lead_down_to(self, tags: [Subject], subjects: [Subject]) -> Bool {
+  every at, subject in subjects {
+    tags.has(subject) or any earlier in 0..at { @has_link(subjects[earlier], subject) }
+  }
+}
+
+// Returns the subjects from which browsing finds a book with these tags, each once, nearest first.
+pub fn Thesaurus.routes_to(self, tags: [Subject]) -> List<Subject> {
+  claim @are_routes(tags, result)
+
+  var seen = Set.of(tags)
+  var routes = seen.keys(), done = 0
+  while done < routes.size {
+    invariant 0 <= done <= routes.size
+    invariant every subject: Subject { seen.has(subject) == routes.has(subject) }
+    invariant every tag in tags { seen.has(tag) }
+    invariant @all_lead_down_to(tags, routes)
+    invariant every at in 0..done {
+      routes[at] < @broader.size and every parent in @broader[routes[at]] { seen.has(parent) }
+    }
+
+    for parent in @broader[routes[done]] {
+      if seen.add(parent) { routes.push(parent) }
+    }
+
+    done += 1
+  }
+
+  routes
+}
