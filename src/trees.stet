@@ -1,0 +1,126 @@
+// The new catalog's strict tree, and the folding of the subjects that are too deep for it.
+import ./thesaurus { Subject, Thesaurus }
+
+// The most levels that the tree may have, or the most tags that a book may.
+pub type Limit = Int where it >= 1, "has to be at least 1"
+
+// Every old subject has a parent or is at the top, where its depth is 1. Those within `max_depth`
+// survive, and each of the others is folded into the survivor above it.
+pub type Tree {
+  pub readonly parents: List<Subject?>,
+  pub readonly depths: List<Size>,
+  pub readonly survivors: List<Subject>,
+  pub readonly max_depth: Limit,
+}
+  claim @depths.size == @parents.size and @survivors.size == @parents.size
+  // There are no loops, since each step up takes one off the depth.
+  claim every at in 0..@parents.size { is_below_parent(@parents, @depths, at) }
+  // Every old subject leads to one that survives: itself, or else the one its parent leads to.
+  claim every at in 0..@parents.size {
+    @survivors[at] < @depths.size and @depths[@survivors[at]] <= @max_depth
+  }
+  claim every at in 0..@parents.size {
+    if @depths[at] <= @max_depth {
+      @survivors[at] == at
+    } else {
+      @parents[at] is some(parent) and @survivors.get(parent) == @survivors[at]
+    }
+  }
+
+spec fn is_below_parent(parents: [Subject?], depths: [Size], at: Int) -> Bool {
+  0 <= at < parents.size
+    and parents.size == depths.size
+    and if parents[at] is some(parent) {
+      parent < depths.size and depths[parent] >= 1 and depths[at] == depths[parent] + 1
+    } else {
+      depths[at] == 1
+    }
+}
+
+// Builds the tree with these parents, or returns none if they have a loop.
+pub fn Tree.of(parents: [Subject?], max_depth: Limit) -> Tree? {
+  claim if result is some(tree) { tree.parents == parents and tree.max_depth == max_depth }
+
+  // A subject's depth is 0 until it's placed, which is always after its parent.
+  var depths = List.filled(parents.size, Size(0)), survivors = List.filled(parents.size, u32(0))
+  for start in 0..parents.size {
+    invariant are_placed_well(parents, depths, survivors, max_depth)
+    invariant every at in 0..start { depths[at] > 0 }
+
+    var subject = u32(start), waiting = List<Subject>()
+    while depths[start] == 0 {
+      invariant are_placed_well(parents, depths, survivors, max_depth)
+      invariant every at in 0..start { depths[at] > 0 }
+
+      if depths[subject] > 0 {
+        subject = waiting.pop() else panic("start is waiting until it's placed")
+      } else if parents[subject] is some(parent) {
+        if depths[parent] > 0 {
+          depths[subject] = depths[parent] + 1
+          survivors[subject] = if depths[subject] <= max_depth {
+            subject
+          } else {
+            survivors[parent]
+          }
+        } else {
+          if waiting.size == parents.size { return none }
+          waiting.push(replace(edit subject, parent))
+        }
+      } else {
+        (depths[subject], survivors[subject]) = (1, subject)
+      }
+    }
+  }
+
+  Tree { parents, depths, survivors, max_depth }
+}
+
+spec fn are_placed_well(
+  parents: [Subject?],
+  depths: [Size],
+  survivors: [Subject],
+  max_depth: Int,
+) -> Bool {
+  depths.size == parents.size and survivors.size == parents.size and every at in 0..parents.size {
+    if depths[at] > 0 {
+      is_below_parent(parents, depths, at)
+        and survivors[at] < depths.size
+        and 1 <= depths[survivors[at]] <= max_depth
+        and if depths[at] <= max_depth {
+          survivors[at] == at
+        } else {
+          parents[at] is some(parent) and survivors.get(parent) == survivors[at]
+        }
+    }
+  }
+}
+
+pub fn Tree.survives(self, subject: Subject) -> Bool {
+  subject < @depths.size and @depths[subject] <= @max_depth
+}
+
+// Whether browsing `top` finds what's tagged with `subject`.
+pub spec fn Tree.is_within(self, subject: Subject, top: Subject) -> Bool {
+  decreases @depths.get(subject) else 0
+
+  subject == top
+    or (subject < @parents.size and @parents[subject] is some(parent) and @is_within(parent, top))
+}
+
+// Returns the subject and those above it, from the bottom up.
+pub fn Tree.path_from(self, subject: Subject) -> List<Subject> {
+  var path: List<Subject> = [subject], at = subject
+  while @parents[at] is some(parent) {
+    path.push(parent)
+    at = parent
+  }
+
+  path
+}
+
+// Whether every link in the tree is one of the thesaurus's.
+pub fn Tree.follows(self, thesaurus: Thesaurus) -> Bool {
+  @parents.size == thesaurus.size() and every at, parent in @parents {
+    if parent is some(chosen) { thesaurus.broader[at].has(chosen) } else { true }
+  }
+}
