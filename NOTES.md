@@ -22,3 +22,8 @@ A book has a *route* from a subject if browsing that subject, with all that's be
 4. No book has more tags than its limit.
 5. A book loses a route from a surviving subject only if no tags within its limit could keep them all.
 6. A subject is folded away only if every way down to it from a top subject is over the depth limit.
+
+## Other rules
+- A book's own subjects keep their order and come before its added tags. A repeated tag counts once.
+- A book that comes with more tags than its limit is cut to the limit, like any other.
+- Between tags that would keep equally much, the one nearest the book's old tags wins.

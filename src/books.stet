@@ -1,0 +1,71 @@
+// Books, and the tags that they get in the tree.
+import ./thesaurus { Subject, Thesaurus }
+import ./trees { Limit, Tree }
+
+// A book as the old catalog has it. `routes` are the subjects from which browsing found it.
+pub type Book {
+  pub readonly tags: List<Subject>,
+  pub readonly tag_limit: Limit,
+  pub readonly routes: List<Subject>,
+}
+
+pub fn Book.new(thesaurus: Thesaurus, tags: [Subject], tag_limit: Limit) -> Book {
+  Book { tags, tag_limit, routes: thesaurus.routes_to(tags) }
+}
+
+// The surviving subjects that the book's old tags lead to, each once, in the old order.
+pub fn Book.own_subjects(self, tree: Tree) -> Set<Subject> {
+  Set.of(@tags.map(tag => tree.survivors[tag]))
+}
+
+// The surviving routes that have no other below them. Only a tag on such a subject can keep the
+// book there, and those tags keep it under all the rest.
+pub fn Book.needed_tags(self, tree: Tree) -> List<Subject> {
+  var needed = Set.of(@routes.filter(subject => tree.survives(subject)))
+  var implied = Set<Subject>()
+  for subject in needed {
+    if tree.parents[subject] is some(parent) { implied.add(parent) }
+  }
+
+  needed.retain(subject => not implied.has(subject))
+  needed.keys()
+}
+
+// Returns the book's tags in the tree: its own subjects in their old order, and then those added.
+pub fn Book.new_tags(self, tree: Tree) -> List<Subject> {
+  own = @own_subjects(tree)
+  var tags = @needed_tags(tree)
+  if tags.size > @tag_limit { tags = most_useful(tree, tags, own, @tag_limit) }
+
+  // A cataloger's tag that a narrower one implies adds no route, so it stays only if there's room.
+  for subject in own {
+    if tags.size < @tag_limit { tags.push_unique(subject) }
+  }
+
+  order = own.keys()
+  tags.sort_by_int(tag => order.find(tag) else order.size)
+  tags
+}
+
+// Picks the `count` tags that keep the most of the book's own subjects, and then the most routes.
+// On a tree, taking the best one each time gives the best set.
+fn most_useful(
+  tree: Tree,
+  candidates: [Subject],
+  own: Set<Subject>,
+  count: Limit,
+) -> List<Subject> {
+  var left = copy candidates, picked = List<Subject>(), kept = Set<Subject>()
+  while picked.size < count {
+    best = left.find_min_by(tag => {
+      saved = tree.path_from(tag).filter(subject => not kept.has(subject))
+      (-saved.count(subject => own.has(subject)), -saved.size)
+    }) else panic("there are more candidates than places")
+
+    tag = left.remove(best)
+    kept.extend(tree.path_from(tag))
+    picked.push(tag)
+  }
+
+  picked
+}
