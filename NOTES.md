@@ -27,3 +27,5 @@ A book has a *route* from a subject if browsing that subject, with all that's be
 - A book's own subjects keep their order and come before its added tags. A repeated tag counts once.
 - A book that comes with more tags than its limit is cut to the limit, like any other.
 - Between tags that would keep equally much, the one nearest the book's old tags wins.
+- Between a loop's tops that would fold equally little, the one where the most books come into the
+  loop wins, and then the first in the file. A subject whose only broader subject is itself is a top.

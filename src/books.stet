@@ -69,3 +69,13 @@ fn most_useful(
 
   picked
 }
+
+// Returns how many books browsing found under each subject of the old catalog.
+pub fn count_by_subject(thesaurus: Thesaurus, books: [Book]) -> List<Int> {
+  var counts = List.filled(thesaurus.size(), 0)
+  for book in books {
+    for subject in book.routes { counts[subject] += 1 }
+  }
+
+  counts
+}

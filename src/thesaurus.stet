@@ -3,9 +3,19 @@
 // A subject's position in the thesaurus.
 pub type Subject = u32
 
-pub type Thesaurus { pub readonly broader: List<List<Subject>> }
+pub type Thesaurus {
+  pub readonly broader: List<List<Subject>>,
+  pub readonly narrower: List<List<Subject>>,
+}
 
-pub fn Thesaurus.new(take broader: List<List<Subject>>) -> Thesaurus { Thesaurus { broader } }
+pub fn Thesaurus.new(take broader: List<List<Subject>>) -> Thesaurus {
+  var narrower = List.filled(broader.size, List<Subject>())
+  for at, parents in broader {
+    for parent in parents { narrower[parent].push(u32(at)) }
+  }
+
+  Thesaurus { broader, narrower }
+}
 
 pub fn Thesaurus.size(self) -> Size { @broader.size }
 
@@ -58,4 +68,23 @@ pub fn Thesaurus.routes_to(self, tags: [Subject]) -> List<Subject> {
   }
 
   routes
+}
+
+// Returns the tops, and then each level below them. A subject is in the highest level that it can
+// be.
+pub fn Thesaurus.levels_from(self, tops: [Subject], max_depth: Int) -> List<List<Subject>> {
+  var is_seen = List.filled(@size(), false), levels = List<List<Subject>>(), level = copy tops
+  for top in tops { is_seen[top] = true }
+  while not level.is_empty() and levels.size < max_depth {
+    var next = List<Subject>()
+    for subject in level {
+      for child in @narrower[subject] {
+        if not replace(edit is_seen[child], true) { next.push(child) }
+      }
+    }
+
+    levels.push(replace(edit level, next))
+  }
+
+  levels
 }

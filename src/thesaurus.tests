@@ -10,3 +10,9 @@ test "every subject of a loop leads to the loop's books" {
   expect looped.routes_to([1]) == [1, 2, 0]
   expect looped.routes_to([3]) == [3, 0, 1, 2]
 }
+
+test "a subject's level is by its shortest way down" {
+  web = Thesaurus([[3], [0], [1, 0], [2]])
+  expect web.levels_from([0], 9) == [[0], [1, 2], [3]]
+  expect web.levels_from([0], 2) == [[0], [1, 2]]
+}
