@@ -29,3 +29,6 @@ A book has a *route* from a subject if browsing that subject, with all that's be
 - Between tags that would keep equally much, the one nearest the book's old tags wins.
 - Between a loop's tops that would fold equally little, the one where the most books come into the
   loop wins, and then the first in the file. A subject whose only broader subject is itself is a top.
+- A subject starts under its shallowest parent: of several, the one with the most books, and then the
+  first listed. It stays there unless another parent is strictly better for the books.
+- A folded subject stays under that first parent too, so it leads to one of its nearest survivors.

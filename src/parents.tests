@@ -1,0 +1,49 @@
+fn parents_of(
+  broader: List<List<Subject>>,
+  tags: [List<Subject>],
+  max_depth: Limit = 9,
+  tag_limit: Limit = 9,
+) -> List<Subject?> {
+  web = Thesaurus(broader)
+  choose_tree(web, tags.map(own => Book(web, own, tag_limit)), max_depth).parents
+}
+
+test "a tree stays as it is" {
+  expect parents_of([[], [0], [1], []], [[2]]) == [none, 0, 1, none]
+  expect parents_of([], []).is_empty()
+}
+
+test "a loop is cut at the link that leads back down" {
+  expect parents_of([[], [3, 0], [1], [2, 3]], [[1], [3]]) == [none, 0, 1, 2]
+}
+
+test "the parent is the one that leaves fewer books needing a tag" {
+  // The first two books reach 0 through 3 anyway.
+  expect parents_of([[], [], [0, 1], [0]], [[2, 3], [2, 3], [2], [0]])[2] == 1
+}
+
+test "when that ties, it's the shallowest, then the one with more books, then the first listed" {
+  expect parents_of([[], [], [0], [2, 1]], [[3], [2]])[3] == 1
+  expect parents_of([[], [], [0, 1]], [[2], [1]])[2] == 1
+  expect parents_of([[], [], [1, 0]], [[2]])[2] == 1
+}
+
+test "a shortcut to a grandparent is dropped" {
+  expect parents_of([[], [0], [0, 1]], [[2]]) == [none, 0, 1]
+}
+
+test "subjects that share their books and their parents take one parent each" {
+  expect parents_of([[], [], [0, 1], [0, 1]], [[2, 3]], tag_limit: 2) == [none, none, 1, 0]
+}
+
+test "one book's lost route outweighs several books' added tags" {
+  broader: List<List<Subject>> = [[], [], [0, 1], [0], [1], []]
+  tags: List<List<Subject>> = [[2, 3], [2, 3], [2, 3], [2, 4, 5]]
+  expect parents_of(broader, tags, tag_limit: 4)[2] == 1
+  expect parents_of(broader, tags, tag_limit: 3)[2] == 0
+}
+
+test "a better parent isn't taken if it would push a subject over the depth limit" {
+  expect parents_of([[], [0], [0, 1], [2]], [[2]], max_depth: 4)[2] == 1
+  expect parents_of([[], [0], [0, 1], [2]], [[2]], max_depth: 3)[2] == 0
+}
