@@ -1,0 +1,162 @@
+// Checks the rules on small random catalogs, against a slow model that calls none of the real code.
+import random
+
+data OldBook { tags: List<Subject>, limit: Limit }
+data World { broader: List<List<Subject>>, books: List<OldBook>, max_depth: Limit }
+
+// Any subject may be above any other, or itself, and links and tags may repeat.
+fn World.new(seed: u64) -> World {
+  var rng = random.new(seed)
+  size = 1 + rng.below(8)
+  var world = World { broader: [], books: [], max_depth: 1 + rng.below(4) }
+  for _ in 0..size { world.broader.push(some_subjects(edit rng, size)) }
+  for _ in 0..rng.below(7) {
+    world.books.push(OldBook { tags: some_subjects(edit rng, size), limit: 1 + rng.below(4) })
+  }
+
+  world
+}
+
+fn some_subjects(edit rng: random.Rng, size: Int) -> List<Subject> {
+  count = rng.below(4)
+  List.filled_by(count, _ => u32(rng.below(size)))
+}
+
+fn for_each_world(check: fn(World, Migration)) {
+  for seed in 0..3000 {
+    world = World(u64(seed))
+    web = Thesaurus(world.broader)
+    check(
+      world,
+      migrate(web, world.books.map(book => Book(web, book.tags, book.limit)), world.max_depth),
+    )
+  }
+}
+
+fn World.subjects(self) -> List<Subject> { List.filled_by(@broader.size, at => u32(at)) }
+
+// The subjects that are at most `steps` links above one of the tags.
+fn above(links: [List<Subject>], tags: [Subject], steps: Int = 8) -> Set<Subject> {
+  var found = Set.of(tags)
+  for _ in 0..steps {
+    for subject in found.keys() { found.extend(links[subject]) }
+  }
+
+  found
+}
+
+fn as_links(parents: [Subject?]) -> List<List<Subject>> {
+  parents.map(parent => [parent].filter_map(link => link))
+}
+
+fn World.within_reach_of(self, tops: [Subject]) -> Set<Subject> {
+  Set.of(
+    @subjects()
+      .filter(subject => above(@broader, [subject], @max_depth - 1).any(at => tops.has(at)))
+  )
+}
+
+fn World.surviving(self, parents: [Subject?]) -> Set<Subject> {
+  Set.of(@subjects().filter(subject => {
+    above(as_links(parents), [subject], @max_depth - 1).any(at => parents[at] is none)
+  }))
+}
+
+fn subsets(subjects: Set<Subject>) -> List<List<Subject>> {
+  var all: List<List<Subject>> = [[]]
+  for subject in subjects { all.append(all.map(subset => subset + [subject])) }
+  all
+}
+
+test "the tree has no loops, and every subject leads to one survivor at or above it" {
+  for_each_world((world, moved) => {
+    surviving = world.surviving(moved.tree.parents)
+    for subject in world.subjects() {
+      path = above(as_links(moved.tree.parents), [subject])
+      expect path.any(at => moved.tree.parents[at] is none)
+      expect path.difference(above(world.broader, [subject])).is_empty()
+
+      survivor = moved.tree.survivors[subject]
+      expect above(as_links(moved.tree.parents), [survivor]) == path.intersection(surviving)
+    }
+  })
+}
+
+test "a subject is folded only if it's too far from every top" {
+  for_each_world((world, moved) => {
+    tops = world.subjects().filter(subject => moved.tree.parents[subject] is none)
+    expect world.surviving(moved.tree.parents) == world.within_reach_of(tops)
+  })
+}
+
+test "only a closed loop is given a top, and no other top for it would fold fewer routes" {
+  for_each_world((world, moved) => {
+    tops = world.subjects().filter(subject => moved.tree.parents[subject] is none)
+    for top in tops {
+      for other in above(world.broader, [top]) {
+        expect above(world.broader, [other]).has(top) and tops.has(other) == (other == top)
+        swapped = tops.map(at => if at == top { other } else { at })
+        expect world.routes_within_reach(swapped) <= world.routes_within_reach(tops)
+      }
+    }
+  })
+}
+
+fn World.routes_within_reach(self, tops: [Subject]) -> Int {
+  surviving = @within_reach_of(tops)
+  @books.sum(book => above(@broader, book.tags).intersection(surviving).size)
+}
+
+test "a book gains no route, and no tags within its limit would do better" {
+  for_each_world((world, moved) => {
+    links = as_links(moved.tree.parents)
+    for at, book in world.books {
+      possible = above(world.broader, book.tags).intersection(world.surviving(moved.tree.parents))
+      own = Set.of(book.tags.map(tag => moved.tree.survivors[tag]))
+      tags = moved.new_tags[at]
+      kept = above(links, tags)
+      expect Set.of(tags).size == tags.size <= book.limit
+      expect kept.difference(possible).is_empty()
+      expect tags.size == book.limit or (kept == possible and own.all(tag => tags.has(tag)))
+      for tag in tags {
+        expect own.has(tag) or above(links, tags.filter(other => other != tag)) != kept
+      }
+
+      for other in subsets(possible).filter(subset => subset.size <= book.limit) {
+        rival = above(links, other)
+        expect (rival.intersection(own).size, rival.size)
+          <= (kept.intersection(own).size, kept.size)
+      }
+    }
+  })
+}
+
+// Books over their limits, tags over them, books that need more tags, and tags to add.
+fn World.harm(self, parents: [Subject?], survivors: [Subject]) -> List<Int> {
+  var over = List<Int>(), added = List<Int>()
+  for book in @books {
+    routes = above(@broader, book.tags).intersection(@surviving(parents)).keys()
+    needed = routes.filter(route => not routes.any(other => parents[other] == route))
+    over.push(max(needed.size - book.limit, 0))
+    added.push(needed.count(route => not book.tags.any(tag => survivors[tag] == route)))
+  }
+
+  [over.count(n => n > 0), over.sum(), added.count(n => n > 0), added.sum()]
+}
+
+test "no change of one parent would be better for the books" {
+  for_each_world((world, moved) => {
+    tree = moved.tree
+    surviving = world.surviving(tree.parents)
+    harm = world.harm(tree.parents, tree.survivors)
+    for subject in surviving {
+      for parent in world.broader[subject] {
+        var changed = copy tree.parents
+        changed[subject] = parent
+        if world.surviving(changed) == surviving {
+          expect harm <= world.harm(changed, tree.survivors)
+        }
+      }
+    }
+  })
+}
