@@ -32,3 +32,5 @@ A book has a *route* from a subject if browsing that subject, with all that's be
 - A subject starts under its shallowest parent: of several, the one with the most books, and then the
   first listed. It stays there unless another parent is strictly better for the books.
 - A folded subject stays under that first parent too, so it leads to one of its nearest survivors.
+- Ids are compared exactly, once the spaces around them are trimmed. Column names ignore case.
+- Empty entries in a list of ids are skipped. A book may have no subjects, and a file may have no rows.

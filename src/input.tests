@@ -1,0 +1,59 @@
+const web = "id,name,broader\nmt,\"Therapy, music\", mu | me||mu\nmu,Music,\n me ,Medicine,\n"
+
+fn problems_of(terms: Str, records: Str = "id,subjects\n") -> List<Text> {
+  _ = read_records(records, read_terms(terms), 3) catch e {
+    return e.problems.map(problem => "{problem.line}: {problem.message}")
+  }
+
+  []
+}
+
+test "a subject may come before its parents, and ids are trimmed" {
+  terms = read_terms(web)
+  expect terms.ids == ["mt", "mu", "me"]
+  expect terms.names == ["Therapy, music", "Music", "Medicine"]
+  expect terms.thesaurus.broader == [[1, 2], [], []]
+}
+
+test "a spreadsheet's export is read, and the id stands in for a missing name" {
+  expect read_terms("\u{feff}Note, Broader ,ID\r\nx,,Música\r\n").names == ["Música"]
+}
+
+test "a book has its own limit, or else the usual one" {
+  records = read_records("id,subjects,tag_limit\nb1,me|mt,\nb2,, 7\n", read_terms(web), 3)
+  expect records.books.map(book => book.tags) == [[2, 0], []]
+  expect records.books.map(book => book.tag_limit) == [3, 7]
+}
+
+test "all of a thesaurus's problems are listed, by line" {
+  expect problems_of("id,broader\na,A\na,\n ,a\nb|c,\n") == [
+    "2: the thesaurus has no subject \"A\"",
+    "3: the id \"a\" is already on line 2",
+    "4: the id is blank",
+    "5: an id can't contain |",
+  ]
+}
+
+test "all of the books' problems are listed, by line" {
+  expect problems_of(web, "id,subjects\nb1,art|mu\nb1,me\n")
+    == ["2: the thesaurus has no subject \"art\"", "3: the id \"b1\" is already on line 2"]
+}
+
+test "a bad tag limit is refused" {
+  limit = each("0", "-1", "2.5", "few", "99999999999999999999")
+  expect problems_of(web, "id,subjects,tag_limit\nb1,mu,{limit}\n")
+    == ["2: tag_limit has to be a whole number, and at least 1"]
+}
+
+test "a file of the wrong shape is refused" {
+  expect problems_of("") == ["1: there's no column called id"]
+  expect problems_of(web, "id,title\n") == ["1: there's no column called subjects"]
+  expect problems_of("id,ID,broader\n") == ["1: two columns are called id"]
+  expect problems_of("id,broader\na,\"b\n") == ["2: a quote isn't closed"]
+}
+
+test "a damaged file is read or refused, with no panic" (position: u8, byte: u8) {
+  var damaged = copy web.bytes
+  damaged[Int(position) % damaged.size] = byte
+  _ = problems_of(damaged.utf8_lossy(), "id,subjects\nb1,mt\n")
+}
