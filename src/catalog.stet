@@ -1,6 +1,7 @@
 // The rows of the files that the new catalog loads.
 import ./input { Records, Terms, id_separator }
 import ./migration { Migration, migrate }
+import ./references { Reference, cross_references }
 import ./thesaurus { Subject }
 import ./trees { Limit }
 
@@ -45,5 +46,13 @@ pub fn book_rows<E>(catalog: Catalog, add_row: fn([Text]) fails E) {
     tags = catalog.moved.new_tags[at].map(tag => catalog.terms.ids[tag])
     cells[catalog.records.subjects_column] = tags.join(id_separator)
     add_row(cells)
+  }
+}
+
+pub fn reference_rows<E>(catalog: Catalog, add_row: fn([Text]) fails E) {
+  terms = catalog.terms
+  add_row(["from", "from_name", "kind", "to", "to_name"])
+  for Reference { from, kind, to } in cross_references(terms.thesaurus, catalog.moved.tree) {
+    add_row([terms.ids[from], terms.names[from], kind.words, terms.ids[to], terms.names[to]])
   }
 }

@@ -20,6 +20,18 @@ test "it writes the tree, and changes nothing in a record but its subjects" with
   })
 }
 
+test "it writes the cross-references" with scenarios {
+  with_tool(() => {
+    expect run_command(command).exit_code == 0
+    expect read_file("new/cross_references.csv") == """
+      from,from_name,kind,to,to_name
+      drums,drums,see,mt,mt
+      medicine,medicine,see also,mt,mt
+
+      """
+  })
+}
+
 test "invalid input is reported by file and line, and nothing is written" with scenarios {
   with_tool(() => {
     write_file("books.csv", "id,subjects\nb1,art\n,mt\n")

@@ -2,9 +2,9 @@
 import csv
 import file_trees
 import system
-import ./catalog { Catalog, book_rows, tree_rows }
+import ./catalog { Catalog, book_rows, reference_rows, tree_rows }
 
-type OutputFile = tree | books
+type OutputFile = tree | cross_references | books
 
 const chunk_bytes = 1 << 16
 
@@ -36,6 +36,7 @@ fn OutputFile.write<E>(self, catalog: Catalog, add: fn([u8]) fails E) {
 fn OutputFile.rows<E>(self, catalog: Catalog, add_row: fn([Text]) fails E) {
   match self {
     :tree => tree_rows(catalog, add_row)
+    :cross_references => reference_rows(catalog, add_row)
     :books => book_rows(catalog, add_row)
   }
 }
