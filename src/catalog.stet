@@ -1,4 +1,5 @@
 // The rows of the files that the new catalog loads.
+import ./effects { Effects }
 import ./input { Records, Terms, id_separator }
 import ./migration { Migration, migrate }
 import ./references { Reference, cross_references }
@@ -10,11 +11,13 @@ pub type Catalog {
   pub readonly terms: Terms,
   pub readonly records: Records,
   pub readonly moved: Migration,
+  pub readonly effects: Effects,
 }
 
 pub fn Catalog.new(take terms: Terms, take records: Records, max_depth: Limit) -> Catalog {
   moved = migrate(terms.thesaurus, records.books, max_depth)
-  Catalog { terms, records, moved }
+  effects = Effects.of(moved.tree, records.books, moved.new_tags)
+  Catalog { terms, records, moved, effects }
 }
 
 // Each subject comes after its parent, so the catalog can load them in one pass.

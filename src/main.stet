@@ -4,6 +4,7 @@ import io
 import ./catalog { Catalog }
 import ./input
 import ./output
+import ./reports
 import ./trees { Limit }
 
 const exit_invalid_input: u8 = 1
@@ -42,6 +43,8 @@ fn run(options: Options) {
     complain("can't save the results in {options.out.text()}: {e}")
     fail Stopped { exit_code: exit_not_saved }
   }
+
+  for line in reports.summary(catalog) { Console.print(line) }
 }
 
 fn load<T: Owned>(file: cli.File, parse: fn(Str) -> T fails input.Invalid) -> T {

@@ -32,6 +32,47 @@ test "it writes the cross-references" with scenarios {
   })
 }
 
+test "it reports what browsing keeps and loses" with scenarios {
+  with_tool(() => {
+    write_file("books.csv", "id,subjects,tag_limit\nb1,drums,1\nb2,drums,\nb3,music,\n")
+    expect run_command(command).stdout == """
+      Subjects: 3 in the tree, 1 folded
+      Books: 3 in all, 1 with added tags, 2 with lost routes
+      Tags added: 1
+      Routes: 9 before, 6 after
+        gained: 0
+        kept by added tags: 1
+        lost to the depth limit: 2
+        lost to tag limits: 1
+
+      """
+    expect read_file("new/browsing.csv") == """
+      id,name,before,after,gained,lost,lost_to,kept_by_added_tags,tagged_before,tagged_after
+      drums,drums,2,0,0,2,depth limit,0,2,0
+      mt,mt,2,2,0,0,,0,0,2
+      music,music,3,3,0,0,,0,1,1
+      medicine,medicine,2,1,0,1,tag limit,1,0,1
+
+      """
+    expect read_file("new/lost_routes.csv") == """
+      book,subject,name,lost_to
+      b1,drums,drums,depth limit
+      b1,medicine,medicine,tag limit
+      b2,drums,drums,depth limit
+
+      """
+  })
+}
+
+test "a name that looks like a formula is escaped in reports alone" with scenarios {
+  with_tool(() => {
+    write_file("web.csv", "id,name,broader\ndrums,=1+1,\nmusic,Music,\n")
+    expect run_command(command).exit_code == 0
+    expect read_file("new/tree.csv") is some(tree) and tree.contains("drums,=1+1,")
+    expect read_file("new/browsing.csv") is some(report) and report.contains("'=1+1")
+  })
+}
+
 test "invalid input is reported by file and line, and nothing is written" with scenarios {
   with_tool(() => {
     write_file("books.csv", "id,subjects\nb1,art\n,mt\n")

@@ -3,8 +3,17 @@ import csv
 import file_trees
 import system
 import ./catalog { Catalog, book_rows, reference_rows, tree_rows }
+import ./reports { browsing_rows, loss_rows }
 
-type OutputFile = tree | cross_references | books
+// A report is opened in a spreadsheet, so its cells are escaped to keep them from running as
+// formulas. The other files are loaded by the catalog, and have to be exact.
+table OutputFile   | is_report: Bool {
+  tree             | false
+  cross_references | false
+  books            | false
+  browsing         | true
+  lost_routes      | true
+}
 
 const chunk_bytes = 1 << 16
 
@@ -24,7 +33,12 @@ pub fn save(catalog: Catalog, folder: Path) {
 }
 
 fn OutputFile.write<E>(self, catalog: Catalog, add: fn([u8]) fails E) {
-  var sheet = csv.Writer.for_programs(',', line_ending: :lf)
+  var sheet = if @is_report {
+    csv.Writer.for_people(',', line_ending: :lf)
+  } else {
+    csv.Writer.for_programs(',', line_ending: :lf)
+  }
+
   @rows(catalog, cells => {
     sheet.write_row(cells)
     if sheet.pending_bytes() >= chunk_bytes { add(sheet.take_text()) }
@@ -38,5 +52,7 @@ fn OutputFile.rows<E>(self, catalog: Catalog, add_row: fn([Text]) fails E) {
     :tree => tree_rows(catalog, add_row)
     :cross_references => reference_rows(catalog, add_row)
     :books => book_rows(catalog, add_row)
+    :browsing => browsing_rows(catalog, add_row)
+    :lost_routes => loss_rows(catalog, add_row)
   }
 }

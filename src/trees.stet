@@ -118,6 +118,17 @@ pub fn Tree.path_from(self, subject: Subject) -> List<Subject> {
   path
 }
 
+// Returns the subjects from which browsing finds a book with these tags.
+pub fn Tree.routes_to(self, tags: [Subject]) -> Set<Subject> {
+  var routes = Set<Subject>()
+  for tag in tags {
+    var at = tag
+    while routes.add(at) { at = @parents[at] else break }
+  }
+
+  routes
+}
+
 // Whether every link in the tree is one of the thesaurus's.
 pub fn Tree.follows(self, thesaurus: Thesaurus) -> Bool {
   @parents.size == thesaurus.size() and every at, parent in @parents {
