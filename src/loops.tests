@@ -10,6 +10,12 @@ test "only the links that go round are a loop's" {
   expect not loops.has_link(1, 0) and not loops.has_link(3, 2)
 }
 
+test "loops are numbered from 1, in the file's order" {
+  links = loop_links(Thesaurus([[], [0, 2], [1], [3, 2]]))
+  expect links.map(link => "{link.number}: {link.subject}>{link.parent}")
+    == ["1: 1>2", "1: 2>1", "2: 3>3"]
+}
+
 test "a subject with nothing but itself above it is a top" {
   expect tops_of([[], [0], [2]], []) == [0, 2]
   expect tops_of([], []).is_empty()

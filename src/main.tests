@@ -37,6 +37,7 @@ test "it reports what browsing keeps and loses" with scenarios {
     write_file("books.csv", "id,subjects,tag_limit\nb1,drums,1\nb2,drums,\nb3,music,\n")
     expect run_command(command).stdout == """
       Subjects: 3 in the tree, 1 folded
+      Loops broken: 0
       Books: 3 in all, 1 with added tags, 2 with lost routes
       Tags added: 1
       Routes: 9 before, 6 after
@@ -61,6 +62,30 @@ test "it reports what browsing keeps and loses" with scenarios {
       b2,drums,drums,depth limit
 
       """
+  })
+}
+
+test "a broken loop is reported, and costs no book a route" with scenarios {
+  with_tool(() => {
+    write_file("web.csv", "id,broader\nmusic,drums\ndrums,music\n")
+    expect run_command(command).stdout.contains("Loops broken: 1\n")
+    expect read_file("new/loops.csv") == """
+      loop,id,name,broader,broader_name,link
+      1,music,music,drums,drums,cut
+      1,drums,drums,music,music,kept
+
+      """
+    expect read_file("new/books.csv") == records.replace("music", "music|drums")
+    expect read_file("new/lost_routes.csv") == "book,subject,name,lost_to\n"
+  })
+}
+
+test "files with no rows give results with no rows" with scenarios {
+  with_tool(() => {
+    write_file("web.csv", "id,broader\n")
+    write_file("books.csv", "id,subjects\n")
+    expect run_command(command).exit_code == 0
+    expect read_file("new/tree.csv") == "id,name,parent,depth\n"
   })
 }
 

@@ -3,7 +3,7 @@ import csv
 import file_trees
 import system
 import ./catalog { Catalog, book_rows, reference_rows, tree_rows }
-import ./reports { browsing_rows, loss_rows }
+import ./reports { browsing_rows, loop_rows, loss_rows }
 
 // A report is opened in a spreadsheet, so its cells are escaped to keep them from running as
 // formulas. The other files are loaded by the catalog, and have to be exact.
@@ -13,6 +13,7 @@ table OutputFile   | is_report: Bool {
   books            | false
   browsing         | true
   lost_routes      | true
+  loops            | true
 }
 
 const chunk_bytes = 1 << 16
@@ -54,5 +55,6 @@ fn OutputFile.rows<E>(self, catalog: Catalog, add_row: fn([Text]) fails E) {
     :books => book_rows(catalog, add_row)
     :browsing => browsing_rows(catalog, add_row)
     :lost_routes => loss_rows(catalog, add_row)
+    :loops => loop_rows(catalog, add_row)
   }
 }

@@ -1,6 +1,7 @@
 // The reports that tell a librarian what the move did.
 import ./catalog { Catalog }
 import ./effects { cause_of_loss, lost_routes }
+import ./loops { LoopLink, loop_links }
 
 pub fn browsing_rows<E>(catalog: Catalog, add_row: fn([Text]) fails E) {
   add_row([
@@ -34,12 +35,29 @@ pub fn loss_rows<E>(catalog: Catalog, add_row: fn([Text]) fails E) {
   }
 }
 
+pub fn loop_rows<E>(catalog: Catalog, add_row: fn([Text]) fails E) {
+  terms = catalog.terms
+  add_row(["loop", "id", "name", "broader", "broader_name", "link"])
+  for LoopLink { number, subject, parent } in loop_links(terms.thesaurus) {
+    fate = if catalog.moved.tree.parents[subject] == parent { "kept" } else { "cut" }
+    add_row([
+      "{number}",
+      terms.ids[subject],
+      terms.names[subject],
+      terms.ids[parent],
+      terms.names[parent],
+      fate,
+    ])
+  }
+}
+
 pub fn summary(catalog: Catalog) -> List<Text> {
   Catalog { terms, records, moved, effects } = catalog
   folded = terms.thesaurus.subjects().count(subject => not moved.tree.survives(subject))
   counts = effects.by_subject
   [
     "Subjects: {terms.ids.size - folded} in the tree, {folded} folded",
+    "Loops broken: {loop_links(terms.thesaurus).last()?.number else 0}",
     "Books: {records.books.size} in all, {effects.books_added_to} with added tags, {effects.books_with_losses} with lost routes",
     "Tags added: {effects.tags_added}",
     "Routes: {counts.sum(it => it.before)} before, {counts.sum(it => it.after)} after",
