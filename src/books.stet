@@ -10,7 +10,18 @@ pub type Book {
 }
 
 pub fn Book.new(thesaurus: Thesaurus, tags: [Subject], tag_limit: Limit) -> Book {
+  claim result.tags == tags and result.tag_limit == tag_limit and result.is_from(thesaurus)
+
   Book { tags, tag_limit, routes: thesaurus.routes_to(tags) }
+}
+
+pub spec fn Book.is_from(self, thesaurus: Thesaurus) -> Bool {
+  thesaurus.are_routes(@tags, @routes)
+}
+
+// Whether each tag is a surviving subject from which the book was found.
+pub spec fn Book.may_have(self, tree: Tree, tags: [Subject]) -> Bool {
+  every tag in tags { tree.survives(tag) and @routes.has(tag) }
 }
 
 // The surviving subjects that the book's old tags lead to, each once, in the old order.
@@ -18,9 +29,17 @@ pub fn Book.own_subjects(self, tree: Tree) -> Set<Subject> {
   Set.of(@tags.map(tag => tree.survivors[tag]))
 }
 
+pub spec fn Book.has_own_routes(self, tree: Tree) -> Bool {
+  every tag in @tags {
+    tag < tree.survivors.size and @routes.has(tree.survivors[tag])
+  }
+}
+
 // The surviving routes that have no other below them. Only a tag on such a subject can keep the
 // book there, and those tags keep it under all the rest.
 pub fn Book.needed_tags(self, tree: Tree) -> List<Subject> {
+  claim @may_have(tree, result)
+
   var needed = Set.of(@routes.filter(subject => tree.survives(subject)))
   var implied = Set<Subject>()
   for subject in needed {
@@ -33,6 +52,9 @@ pub fn Book.needed_tags(self, tree: Tree) -> List<Subject> {
 
 // Returns the book's tags in the tree: its own subjects in their old order, and then those added.
 pub fn Book.new_tags(self, tree: Tree) -> List<Subject> {
+  claim result.size <= @tag_limit
+  claim if @has_own_routes(tree) { @may_have(tree, result) }
+
   own = @own_subjects(tree)
   var tags = @needed_tags(tree)
   if tags.size > @tag_limit { tags = most_useful(tree, tags, own, @tag_limit) }
@@ -55,6 +77,8 @@ fn most_useful(
   own: Set<Subject>,
   count: Limit,
 ) -> List<Subject> {
+  claim result.size == count and every tag in result { candidates.has(tag) }
+
   var left = copy candidates, picked = List<Subject>(), kept = Set<Subject>()
   while picked.size < count {
     best = left.find_min_by(tag => {

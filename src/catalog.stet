@@ -15,6 +15,8 @@ pub type Catalog {
 }
 
 pub fn Catalog.new(take terms: Terms, take records: Records, max_depth: Limit) -> Catalog {
+  proved require every book in records.books { book.is_from(terms.thesaurus) }
+
   moved = migrate(terms.thesaurus, records.books, max_depth)
   effects = Effects.of(moved.tree, records.books, moved.new_tags)
   Catalog { terms, records, moved, effects }

@@ -57,6 +57,10 @@ pub fn read_terms(text: Str) -> Terms {
 }
 
 pub fn read_records(text: Str, terms: Terms, usual_limit: Limit) -> Records {
+  claim if succeeds {
+    every book in result.books { book.is_from(terms.thesaurus) }
+  }
+
   sheet = Sheet.read(text)
   (id_column, subjects_column) = (sheet.required_column("id"), sheet.required_column("subjects"))
   limit_column = sheet.column("tag_limit")

@@ -1,4 +1,6 @@
 // The whole move, from a thesaurus and its books to a tree and their new tags.
+part migration_lemmas
+
 import ./books { Book }
 import ./parents { choose_tree }
 import ./thesaurus { Subject, Thesaurus }
@@ -8,7 +10,41 @@ import ./trees { Limit, Tree }
 pub type Migration { pub readonly tree: Tree, pub readonly new_tags: List<List<Subject>> }
 
 pub fn migrate(thesaurus: Thesaurus, books: [Book], max_depth: Limit) -> Migration {
+  proved require every book in books { book.is_from(thesaurus) }
+  claim result.tree.follows(thesaurus) and result.tree.max_depth == max_depth
+  claim result.new_tags.size == books.size
+
+  // No book has more tags than its limit, or a tag for a folded subject.
+  claim every at, book in books {
+    result.new_tags[at].size <= book.tag_limit and book.may_have(result.tree, result.new_tags[at])
+  }
+
+  // No book appears under a subject that it couldn't be reached from before.
+  claim every at, book in books {
+    every subject: Subject {
+      if result.tree.finds(subject, result.new_tags[at]) { book.routes.has(subject) }
+    }
+  }
+
   tree = choose_tree(thesaurus, books, max_depth)
-  new_tags = books.map(book => book.new_tags(tree))
+  new_tags = books.map(book => retag(thesaurus, tree, book))
   Migration { tree, new_tags }
+}
+
+fn retag(thesaurus: Thesaurus, tree: Tree, book: Book) -> List<Subject> {
+  proved require tree.follows(thesaurus) and book.is_from(thesaurus)
+  claim result.size <= book.tag_limit and book.may_have(tree, result)
+  claim every subject: Subject {
+    if tree.finds(subject, result) { book.routes.has(subject) }
+  }
+
+  prove every tag in book.tags {
+    tag < tree.survivors.size and book.routes.has(tree.survivors[tag])
+  } by {
+    survivor_is_a_route(thesaurus, tree, book.routes, tag)
+  }
+
+  tags = book.new_tags(tree)
+  proof finds_only_routes(thesaurus, tree, book.routes, tags)
+  tags
 }

@@ -107,6 +107,11 @@ pub spec fn Tree.is_within(self, subject: Subject, top: Subject) -> Bool {
     or (subject < @parents.size and @parents[subject] is some(parent) and @is_within(parent, top))
 }
 
+// Whether browsing `subject` finds a book with these tags.
+pub spec fn Tree.finds(self, subject: Subject, tags: [Subject]) -> Bool {
+  any tag in tags { @is_within(tag, subject) }
+}
+
 // Returns the subject and those above it, from the bottom up.
 pub fn Tree.path_from(self, subject: Subject) -> List<Subject> {
   var path: List<Subject> = [subject], at = subject
