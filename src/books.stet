@@ -24,6 +24,25 @@ pub spec fn Book.may_have(self, tree: Tree, tags: [Subject]) -> Bool {
   every tag in tags { tree.survives(tag) and @routes.has(tag) }
 }
 
+// Whether these tags keep the book under every surviving subject from which it was found.
+pub spec fn Book.keeps_routes(self, tree: Tree, tags: [Subject]) -> Bool {
+  every route in @routes {
+    if tree.survives(route) { tree.finds(route, tags) }
+  }
+}
+
+pub spec fn Book.needs(self, tree: Tree, subject: Subject) -> Bool {
+  @routes.has(subject) and tree.survives(subject) and every route in @routes {
+    if tree.survives(route) { tree.parents[route] != subject }
+  }
+}
+
+pub spec fn Book.has_needed(self, tree: Tree, tags: [Subject]) -> Bool {
+  every route in @routes {
+    if @needs(tree, route) { tags.has(route) }
+  }
+}
+
 // The surviving subjects that the book's old tags lead to, each once, in the old order.
 pub fn Book.own_subjects(self, tree: Tree) -> Set<Subject> {
   Set.of(@tags.map(tag => tree.survivors[tag]))
@@ -38,25 +57,44 @@ pub spec fn Book.has_own_routes(self, tree: Tree) -> Bool {
 // The surviving routes that have no other below them. Only a tag on such a subject can keep the
 // book there, and those tags keep it under all the rest.
 pub fn Book.needed_tags(self, tree: Tree) -> List<Subject> {
-  claim @may_have(tree, result)
+  claim result.all_distinct(tag => tag)
+  claim every tag in result { @needs(tree, tag) }
+  claim @has_needed(tree, result)
 
-  var needed = Set.of(@routes.filter(subject => tree.survives(subject)))
   var implied = Set<Subject>()
-  for subject in needed {
-    if tree.parents[subject] is some(parent) { implied.add(parent) }
+  for at, route in @routes {
+    invariant every subject: Subject {
+      implied.has(subject) == any earlier in 0..at {
+        tree.survives(@routes[earlier]) and tree.parents[@routes[earlier]] == subject
+      }
+    }
+
+    if tree.survives(route) and tree.parents[route] is some(parent) { implied.add(parent) }
   }
 
-  needed.retain(subject => not implied.has(subject))
-  needed.keys()
+  prove every route in @routes {
+    @needs(tree, route) == (tree.survives(route) and not implied.has(route))
+  }
+
+  Set.of(@routes.filter(route => tree.survives(route) and not implied.has(route))).keys()
 }
 
 // Returns the book's tags in the tree: its own subjects in their old order, and then those added.
 pub fn Book.new_tags(self, tree: Tree) -> List<Subject> {
   claim result.size <= @tag_limit
   claim if @has_own_routes(tree) { @may_have(tree, result) }
+  claim every other: List<Subject> {
+    if other.size <= @tag_limit and @has_needed(tree, other) { @has_needed(tree, result) }
+  }
 
   own = @own_subjects(tree)
   var tags = @needed_tags(tree)
+  prove every other: List<Subject> {
+    if @has_needed(tree, other) { tags.size <= other.size }
+  } by {
+    pigeonhole(tags, tag => tag, other)
+  }
+
   if tags.size > @tag_limit { tags = most_useful(tree, tags, own, @tag_limit) }
 
   // A cataloger's tag that a narrower one implies adds no route, so it stays only if there's room.

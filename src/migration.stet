@@ -26,14 +26,24 @@ pub fn migrate(thesaurus: Thesaurus, books: [Book], max_depth: Limit) -> Migrati
     }
   }
 
+  // A book keeps every route from a surviving subject, if any tags within its limit could.
+  claim every at, book in books { loses_only_if_forced(result.tree, book, result.new_tags[at]) }
+
   tree = choose_tree(thesaurus, books, max_depth)
   new_tags = books.map(book => retag(thesaurus, tree, book))
   Migration { tree, new_tags }
 }
 
+spec fn loses_only_if_forced(tree: Tree, book: Book, tags: [Subject]) -> Bool {
+  book.keeps_routes(tree, tags) or every other: List<Subject> {
+    if book.may_have(tree, other) and book.keeps_routes(tree, other) { other.size > book.tag_limit }
+  }
+}
+
 fn retag(thesaurus: Thesaurus, tree: Tree, book: Book) -> List<Subject> {
   proved require tree.follows(thesaurus) and book.is_from(thesaurus)
   claim result.size <= book.tag_limit and book.may_have(tree, result)
+  claim loses_only_if_forced(tree, book, result)
   claim every subject: Subject {
     if tree.finds(subject, result) { book.routes.has(subject) }
   }
@@ -46,5 +56,17 @@ fn retag(thesaurus: Thesaurus, tree: Tree, book: Book) -> List<Subject> {
 
   tags = book.new_tags(tree)
   proof finds_only_routes(thesaurus, tree, book.routes, tags)
+  prove if book.has_needed(tree, tags) { book.keeps_routes(tree, tags) } by {
+    needed_tags_suffice(tree, book, tags)
+  }
+
+  prove every other: List<Subject> {
+    if book.may_have(tree, other) and book.keeps_routes(tree, other) {
+      book.has_needed(tree, other)
+    }
+  } by {
+    needed_tags_are_needed(thesaurus, tree, book, other)
+  }
+
   tags
 }
