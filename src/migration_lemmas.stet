@@ -67,9 +67,6 @@ proof fn needed_tag_is_within(tree: Tree, book: Book, tags: [Subject], route: Su
     if tags.first_where(tag => tree.is_within(tag, child)) is some(found) {
       within_parent(tree, found, child, route)
     }
-  } else {
-    prove book.needs(tree, route)
-    prove tags.has(route) and tree.is_within(route, route)
   }
 }
 
@@ -109,7 +106,6 @@ proof fn needed_tags_are_needed(thesaurus: Thesaurus, tree: Tree, book: Book, ta
   prove every route in book.routes {
     if book.needs(tree, route) { tags.has(route) }
   } by {
-    prove tree.finds(route, tags)
     if tags.first_where(tag => tree.is_within(tag, route)) is some(found) {
       no_route_is_below_needed(thesaurus, tree, book, found, route)
     }

@@ -52,9 +52,7 @@ pub fn Thesaurus.routes_to(self, tags: [Subject]) -> List<Subject> {
   var seen = Set.of(tags)
   var routes = seen.keys(), done = 0
   while done < routes.size {
-    invariant 0 <= done <= routes.size
     invariant every subject: Subject { seen.has(subject) == routes.has(subject) }
-    invariant every tag in tags { seen.has(tag) }
     invariant @all_lead_down_to(tags, routes)
     invariant every at in 0..done {
       routes[at] < @broader.size and every parent in @broader[routes[at]] { seen.has(parent) }

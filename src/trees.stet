@@ -45,11 +45,9 @@ pub fn Tree.of(parents: [Subject?], max_depth: Limit) -> Tree? {
   var depths = List.filled(parents.size, Size(0)), survivors = List.filled(parents.size, u32(0))
   for start in 0..parents.size {
     invariant are_placed_well(parents, depths, survivors, max_depth)
-    invariant every at in 0..start { depths[at] > 0 }
 
     var subject = u32(start), waiting = List<Subject>()
     while depths[start] == 0 {
-      invariant are_placed_well(parents, depths, survivors, max_depth)
       invariant every at in 0..start { depths[at] > 0 }
 
       if depths[subject] > 0 {
