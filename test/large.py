@@ -1,0 +1,87 @@
+#!/usr/bin/env python3
+"""Runs the built program on a large catalog, and checks the rules from the files that it writes."""
+import csv
+import os
+import random
+import subprocess
+from collections import Counter
+from functools import cache
+
+SUBJECTS, BOOKS, LOOPS, MAX_DEPTH, MAX_TAGS = 30_000, 100_000, 50, 6, 8
+
+
+def write(path, header, rows):
+    with open(path, "w", newline="") as file:
+        csv.writer(file).writerows([header, *rows])
+
+
+def read(name):
+    with open(f"new/{name}.csv", newline="") as file:
+        return list(csv.DictReader(file))
+
+
+def routes_by(links):
+    """Returns a function from a book's tags to the subjects from which browsing finds it."""
+
+    @cache
+    def above(tag):
+        found, pending = set(), [tag]
+        while pending:
+            subject = pending.pop()
+            if subject not in found:
+                found.add(subject)
+                pending += links[subject]
+        return found
+
+    return lambda tags: set().union(*map(above, tags))
+
+
+# There are 20 tops. A quarter of the other subjects have a second parent.
+random.seed(1)
+ids = [f"s{at}" for at in range(SUBJECTS)]
+broader = {subject: [] for subject in ids}
+for at in range(20, SUBJECTS):
+    broader[ids[at]].append(ids[at // 4 - 5])
+    if random.random() < 0.25:
+        broader[ids[at]].append(ids[random.randint(at // 8, at // 3)])
+for subject in [ids[20], *random.sample(ids[21:], LOOPS)]:
+    broader[broader[subject][0]].append(subject)
+books = {f"b{at}": random.sample(ids, random.randint(1, 5)) for at in range(BOOKS)}
+
+write("web.csv", ["id", "broader"], ((key, "|".join(links)) for key, links in broader.items()))
+write("books.csv", ["id", "subjects"], ((key, "|".join(tags)) for key, tags in books.items()))
+arguments = f"web.csv books.csv --max-depth {MAX_DEPTH} --max-tags {MAX_TAGS} --out new"
+subprocess.run([os.environ["PROGRAM"], *arguments.split()], check=True)
+
+parents, depths = {}, {"": 0}
+for row in read("tree"):
+    assert row["id"] not in parents
+    parents[row["id"]] = [row["parent"]] if row["parent"] else []
+    depths[row["id"]] = depths[row["parent"]] + 1
+    assert int(row["depth"]) == depths[row["id"]] <= MAX_DEPTH
+
+folded = [row for row in read("cross_references") if row["kind"] == "see"]
+assert sorted([*parents, *(row["from"] for row in folded)]) == sorted(ids)
+assert all(row["to"] in parents for row in folded)
+
+old_routes, new_routes = routes_by(broader), routes_by(parents)
+before, after, losses = Counter(), Counter(), []
+retagged = read("books")
+assert [row["id"] for row in retagged] == list(books)
+for row in retagged:
+    tags = row["subjects"].split("|")
+    old, new = old_routes(books[row["id"]]), new_routes(tags)
+    possible = {subject for subject in old if subject in parents}
+    needed = possible - {parent for subject in possible for parent in parents[subject]}
+    assert len(tags) <= MAX_TAGS and new <= old, row
+    assert new == possible or len(needed) > MAX_TAGS == len(tags), row
+    before.update(old)
+    after.update(new)
+    for subject in old - new:
+        losses.append((row["id"], subject, "tag limit" if subject in parents else "depth limit"))
+
+reported = [(row["book"], row["subject"], row["lost_to"]) for row in read("lost_routes")]
+assert sorted(reported) == sorted(losses)
+columns = ["before", "after", "gained", "lost"]
+counts = {row["id"]: [int(row[column]) for column in columns] for row in read("browsing")}
+assert counts == {key: [before[key], after[key], 0, before[key] - after[key]] for key in ids}
