@@ -94,6 +94,9 @@ spec fn are_placed_well(
 }
 
 pub fn Tree.survives(self, subject: Subject) -> Bool {
+  // Other claims rely on this test, so it's tied to where the subject leads.
+  claim result == (@survivors.get(subject) == subject)
+
   subject < @depths.size and @depths[subject] <= @max_depth
 }
 
