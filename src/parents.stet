@@ -5,8 +5,7 @@ import ./thesaurus { Subject, Thesaurus }
 import ./trees { Limit, Tree }
 
 // Starts from the shallowest tree, which folds only what it must. Then it moves one subject at a
-// time to a parent that suits the books better, for as long as it can do that without folding any
-// more.
+// time to a parent that suits the books better, while it can do that without folding any more.
 pub fn choose_tree(thesaurus: Thesaurus, books: [Book], max_depth: Limit) -> Tree {
   claim result.follows(thesaurus) and result.max_depth == max_depth
 

@@ -58,7 +58,8 @@ pub fn summary(catalog: Catalog) -> List<Text> {
   [
     "Subjects: {terms.ids.size - folded} in the tree, {folded} folded",
     "Loops broken: {loop_links(terms.thesaurus).last()?.number else 0}",
-    "Books: {records.books.size} in all, {effects.books_added_to} with added tags, {effects.books_with_losses} with lost routes",
+    "Books: {records.books.size} in all, {effects.books_added_to} with added tags, "
+      + "{effects.books_with_losses} with lost routes",
     "Tags added: {effects.tags_added}",
     "Routes: {counts.sum(it => it.before)} before, {counts.sum(it => it.after)} after",
     "  gained: {counts.sum(it => it.gained)}",

@@ -68,8 +68,7 @@ pub fn Thesaurus.routes_to(self, tags: [Subject]) -> List<Subject> {
   routes
 }
 
-// Returns the tops, and then each level below them. A subject is in the highest level that it can
-// be.
+// Returns the tops, and then each level below them. A subject goes by its shortest way down.
 pub fn Thesaurus.levels_from(self, tops: [Subject], max_depth: Int) -> List<List<Subject>> {
   var is_seen = List.filled(@size(), false), levels = List<List<Subject>>(), level = copy tops
   for top in tops { is_seen[top] = true }
