@@ -1,11 +1,11 @@
-// Checks the rules on small random catalogs, against a slow model that calls none of the real code.
+// Checks the rules on random catalogs, against a slow model that calls none of the real code.
 import random
 
 data OldBook { tags: List<Subject>, limit: Limit }
 data World { broader: List<List<Subject>>, books: List<OldBook>, max_depth: Limit }
 
 // Any subject may be above any other, or itself, and links and tags may repeat.
-fn World.new(seed: u64) -> World {
+fn World.small(seed: u64) -> World {
   var rng = random.new(seed)
   size = 1 + rng.below(8)
   var world = World { broader: [], books: [], max_depth: 1 + rng.below(4) }
@@ -17,14 +17,38 @@ fn World.new(seed: u64) -> World {
   world
 }
 
+// Up to 60 subjects, with a depth limit of up to 12. They're mostly in long chains, which have a
+// few shortcuts, loops and tops, and the file lists them in any order.
+fn World.large(seed: u64) -> World {
+  var rng = random.new(seed)
+  size = 9 + rng.below(52)
+  var order = List.filled_by(size, at => u32(at)), broader = List.filled(size, List<Subject>())
+  rng.shuffle(edit order)
+  (stride, link_rarity) = (1 + rng.below(6), 1 + rng.below(6))
+  for at in 0..size {
+    edit parents = broader[order[at]]
+    if at > 0 and rng.below(12) > 0 { parents.push(order[max(at - 1 - rng.below(stride), 0)]) }
+    if rng.below(link_rarity) == 0 { parents.push(order[rng.below(at + 1)]) }
+    if rng.below(2 * link_rarity) == 0 { parents.push(order[min(at + rng.below(8), size - 1)]) }
+  }
+
+  var world = World { broader, books: [], max_depth: 1 + rng.below(12) }
+  for _ in 0..rng.below(12) {
+    world.books.push(OldBook { tags: some_subjects(edit rng, size), limit: 1 + rng.below(8) })
+  }
+
+  world
+}
+
 fn some_subjects(edit rng: random.Rng, size: Int) -> List<Subject> {
   count = rng.below(4)
   List.filled_by(count, _ => u32(rng.below(size)))
 }
 
 fn for_each_world(check: fn(World, Migration)) {
-  for seed in 0..3000 {
-    world = World(u64(seed))
+  small = List.filled_by(3000, seed => World.small(u64(seed)))
+  large = List.filled_by(500, seed => World.large(u64(seed)))
+  for world in small + large {
     web = Thesaurus(world.broader)
     check(
       world,
@@ -33,13 +57,34 @@ fn for_each_world(check: fn(World, Migration)) {
   }
 }
 
+test "the worlds have deep folding, long loops with no way out, and full books with many tags" {
+  var deep = 0, looped = 0, full = 0
+  for_each_world((world, moved) => {
+    surviving = world.surviving(moved.tree.parents)
+    if world.max_depth > 6 and surviving.size < world.broader.size { deep += 1 }
+    for at, parent in moved.tree.parents {
+      if parent is none and above(world.broader, [u32(at)]).size > 8 { looped += 1 }
+    }
+
+    for at, book in world.books {
+      kept = above(as_links(moved.tree.parents), moved.new_tags[at])
+      possible = above(world.broader, book.tags).intersection(surviving)
+      if book.limit > 4 and kept != possible { full += 1 }
+    }
+  })
+
+  expect deep >= 10 and looped >= 10 and full >= 10
+}
+
 fn World.subjects(self) -> List<Subject> { List.filled_by(@broader.size, at => u32(at)) }
 
 // The subjects that are at most `steps` links above one of the tags.
-fn above(links: [List<Subject>], tags: [Subject], steps: Int = 8) -> Set<Subject> {
+fn above(links: [List<Subject>], tags: [Subject], steps: Int = Int.max_value()) -> Set<Subject> {
   var found = Set.of(tags)
   for _ in 0..steps {
-    for subject in found.keys() { found.extend(links[subject]) }
+    before = found.keys()
+    for subject in before { found.extend(links[subject]) }
+    if found.size == before.size { break }
   }
 
   found
@@ -57,8 +102,9 @@ fn World.within_reach_of(self, tops: [Subject]) -> Set<Subject> {
 }
 
 fn World.surviving(self, parents: [Subject?]) -> Set<Subject> {
+  links = as_links(parents)
   Set.of(@subjects().filter(subject => {
-    above(as_links(parents), [subject], @max_depth - 1).any(at => parents[at] is none)
+    above(links, [subject], @max_depth - 1).any(at => parents[at] is none)
   }))
 }
 
@@ -122,6 +168,11 @@ test "a book gains no route, and no tags within its limit would do better" {
         expect own.has(tag) or above(links, tags.filter(other => other != tag)) != kept
       }
 
+      worth = world.subjects().map(subject => if own.has(subject) { 1 + links.size } else { 1 })
+      best = best_worths(moved.tree.parents, possible.keys(), worth, none, book.limit)
+      expect kept.keys().sum(subject => worth[subject]) == best[book.limit]
+
+      if possible.size > 8 { continue }  // There are too many sets of tags to try them all as well.
       for other in subsets(possible).filter(subset => subset.size <= book.limit) {
         rival = above(links, other)
         expect (rival.intersection(own).size, rival.size)
@@ -129,6 +180,27 @@ test "a book gains no route, and no tags within its limit would do better" {
       }
     }
   })
+}
+
+// The most that the routes below `parent` can be worth, with each number of tags up to `limit`.
+fn best_worths(
+  parents: [Subject?],
+  routes: [Subject],
+  worth: [Int],
+  parent: Subject?,
+  limit: Int,
+) -> List<Int> {
+  var best = List.filled(limit + 1, 0)
+  for child in routes.filter(route => parents[route] == parent) {
+    below = best_worths(parents, routes, worth, child, limit)
+    for count in reverse 0..=limit {
+      for spent in 1..=count {
+        best[count] = max(best[count], best[count - spent] + worth[child] + below[spent])
+      }
+    }
+  }
+
+  best
 }
 
 // Books over their limits, tags over them, books that need more tags, and tags to add.

@@ -57,6 +57,7 @@ parents, depths = {}, {"": 0}
 for row in read("tree"):
     assert row["id"] not in parents
     parents[row["id"]] = [row["parent"]] if row["parent"] else []
+    assert set(parents[row["id"]]) <= set(broader[row["id"]]), row
     depths[row["id"]] = depths[row["parent"]] + 1
     assert int(row["depth"]) == depths[row["id"]] <= MAX_DEPTH
 
@@ -65,6 +66,16 @@ assert sorted([*parents, *(row["from"] for row in folded)]) == sorted(ids)
 assert all(row["to"] in parents for row in folded)
 
 old_routes, new_routes = routes_by(broader), routes_by(parents)
+assert all(row["to"] in old_routes([row["from"]]) for row in folded)
+
+# No top was below another, and just the subjects within the depth limit of a top survive.
+tops = {subject for subject in parents if not parents[subject]}
+assert all(old_routes([top]) & tops == {top} for top in tops)
+near = set(tops)
+for _ in range(MAX_DEPTH - 1):
+    near |= {subject for subject in ids if near.intersection(broader[subject])}
+assert near == set(parents)
+
 before, after, losses = Counter(), Counter(), []
 retagged = read("books")
 assert [row["id"] for row in retagged] == list(books)
