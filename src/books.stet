@@ -43,8 +43,27 @@ pub spec fn Book.has_needed(self, tree: Tree, tags: [Subject]) -> Bool {
   }
 }
 
+// Whether every place that the book has is taken by a tag that it needs.
+pub spec fn Book.is_full(self, tree: Tree, tags: [Subject]) -> Bool {
+  tags.size == @tag_limit and every tag in tags { @needs(tree, tag) }
+}
+
+// Whether one of the book's old tags leads to this subject.
+pub spec fn Book.owns(self, tree: Tree, subject: Subject) -> Bool {
+  any tag in @tags { tree.survivors.get(tag) == subject }
+}
+
+// Whether each added tag is needed, and an old one is only left out when there's no room.
+pub spec fn Book.changes_only_as_needed(self, tree: Tree, tags: [Subject]) -> Bool {
+  (every tag in tags { @owns(tree, tag) or @needs(tree, tag) }) and every subject: Subject {
+    if @owns(tree, subject) and not tags.has(subject) { tags.size == @tag_limit }
+  }
+}
+
 // The surviving subjects that the book's old tags lead to, each once, in the old order.
 pub fn Book.own_subjects(self, tree: Tree) -> Set<Subject> {
+  claim every subject: Subject { result.has(subject) == @owns(tree, subject) }
+
   Set.of(@tags.map(tag => tree.survivors[tag]))
 }
 
@@ -81,11 +100,14 @@ pub fn Book.needed_tags(self, tree: Tree) -> List<Subject> {
 
 // Returns the book's tags in the tree: its own subjects in their old order, and then those added.
 pub fn Book.new_tags(self, tree: Tree) -> List<Subject> {
-  claim result.size <= @tag_limit
+  claim result.size <= @tag_limit and result.all_distinct(tag => tag)
   claim if @has_own_routes(tree) { @may_have(tree, result) }
   claim every other: List<Subject> {
     if other.size <= @tag_limit and @has_needed(tree, other) { @has_needed(tree, result) }
   }
+
+  claim @has_needed(tree, result) or @is_full(tree, result)
+  claim @changes_only_as_needed(tree, result)
 
   own = @own_subjects(tree)
   var tags = @needed_tags(tree)
@@ -97,8 +119,16 @@ pub fn Book.new_tags(self, tree: Tree) -> List<Subject> {
 
   if tags.size > @tag_limit { tags = most_useful(tree, tags, own, @tag_limit) }
 
+  spec chosen = tags
+
   // A cataloger's tag that a narrower one implies adds no route, so it stays only if there's room.
   for subject in own {
+    invariant tags.all_distinct(tag => tag)
+    invariant chosen.size < @tag_limit or tags == chosen
+    invariant every tag in chosen { tags.has(tag) }
+    invariant every tag in tags { chosen.has(tag) or own.has(tag) }
+    invariant tags.size == @tag_limit or every tag in own { _rest.has(tag) or tags.has(tag) }
+
     if tags.size < @tag_limit { tags.push_unique(subject) }
   }
 
@@ -115,10 +145,15 @@ fn most_useful(
   own: Set<Subject>,
   count: Limit,
 ) -> List<Subject> {
+  proved require candidates.all_distinct(tag => tag)
   claim result.size == count and every tag in result { candidates.has(tag) }
+  claim result.all_distinct(tag => tag)
 
   var left = copy candidates, picked = List<Subject>(), kept = Set<Subject>()
   while picked.size < count {
+    invariant left.all_distinct(tag => tag) and picked.all_distinct(tag => tag)
+    invariant every tag in left { not picked.has(tag) }
+
     best = left.find_min_by(tag => {
       saved = tree.path_from(tag).filter(subject => not kept.has(subject))
       (-saved.count(subject => own.has(subject)), -saved.size)

@@ -21,8 +21,9 @@ proof fn path_has_only_routes(
   subject: Subject,
 ) {
   require tree.follows(thesaurus), thesaurus.has_all_broader(routes), routes.has(subject)
+  require tree.survives(subject)
   claim every top: Subject {
-    if tree.is_within(subject, top) { routes.has(top) }
+    if tree.is_within(subject, top) { routes.has(top) and tree.survives(top) }
   }
 
   decreases tree.depths.get(subject) else 0
@@ -32,13 +33,13 @@ proof fn path_has_only_routes(
 
 proof fn finds_only_routes(thesaurus: Thesaurus, tree: Tree, routes: [Subject], tags: [Subject]) {
   require tree.follows(thesaurus), thesaurus.has_all_broader(routes)
-  require every tag in tags { routes.has(tag) }
+  require every tag in tags { routes.has(tag) and tree.survives(tag) }
   claim every top: Subject {
-    if tree.finds(top, tags) { routes.has(top) }
+    if tree.finds(top, tags) { routes.has(top) and tree.survives(top) }
   }
 
   prove every top: Subject {
-    if tree.finds(top, tags) { routes.has(top) }
+    if tree.finds(top, tags) { routes.has(top) and tree.survives(top) }
   } by {
     if tags.first_where(tag => tree.is_within(tag, top)) is some(found) {
       path_has_only_routes(thesaurus, tree, routes, found)
@@ -110,4 +111,26 @@ proof fn needed_tags_are_needed(thesaurus: Thesaurus, tree: Tree, book: Book, ta
       no_route_is_below_needed(thesaurus, tree, book, found, route)
     }
   }
+}
+
+proof fn full_book_wastes_no_tag(
+  thesaurus: Thesaurus,
+  tree: Tree,
+  book: Book,
+  tags: [Subject],
+  other: [Subject],
+) {
+  require tree.follows(thesaurus), thesaurus.has_all_broader(book.routes)
+  require book.is_full(tree, tags), tags.all_distinct(tag => tag)
+  require other.size <= book.tag_limit, book.may_have(tree, other), covers(tree, other, tags)
+  claim covers(tree, tags, other)
+
+  prove every needed in tags { other.has(needed) } by {
+    prove tree.finds(needed, tags)
+    if other.first_where(tag => tree.is_within(tag, needed)) is some(found) {
+      no_route_is_below_needed(thesaurus, tree, book, found, needed)
+    }
+  }
+
+  pigeonhole(tags, tag => tag, other)
 }
