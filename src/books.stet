@@ -1,4 +1,6 @@
 // Books, and the tags that they get in the tree.
+part books_lemmas
+
 import ./thesaurus { Subject, Thesaurus }
 import ./trees { Limit, Tree }
 
@@ -60,6 +62,25 @@ pub spec fn Book.changes_only_as_needed(self, tree: Tree, tags: [Subject]) -> Bo
   }
 }
 
+pub spec fn Book.own_routes(self, tree: Tree) -> [Subject] {
+  @routes.filter(route => @owns(tree, route))
+}
+
+// Whether `tags` keep the book under more of its own subjects than `other` would, or else under as
+// many of those and at least as many subjects in all.
+pub spec fn Book.does_as_well(self, tree: Tree, tags: [Subject], other: [Subject]) -> Bool {
+  own = @own_routes(tree)
+  lead = tree.count_finding(own, tags) - tree.count_finding(own, other)
+  lead > 0
+    or (lead == 0 and tree.count_finding(@routes, tags) >= tree.count_finding(@routes, other))
+}
+
+pub spec fn Book.has_best_tags(self, tree: Tree, tags: [Subject]) -> Bool {
+  every other: List<Subject> {
+    if other.size <= @tag_limit and @may_have(tree, other) { @does_as_well(tree, tags, other) }
+  }
+}
+
 // The surviving subjects that the book's old tags lead to, each once, in the old order.
 pub fn Book.own_subjects(self, tree: Tree) -> Set<Subject> {
   claim every subject: Subject { result.has(subject) == @owns(tree, subject) }
@@ -70,6 +91,15 @@ pub fn Book.own_subjects(self, tree: Tree) -> Set<Subject> {
 pub spec fn Book.has_own_routes(self, tree: Tree) -> Bool {
   every tag in @tags {
     tag < tree.survivors.size and @routes.has(tree.survivors[tag])
+  }
+}
+
+// Whether the routes have, once each, all that's above a surviving one in the tree.
+pub spec fn Book.has_whole_paths(self, tree: Tree) -> Bool {
+  @routes.all_distinct(route => route) and every route in @routes {
+    every top: Subject {
+      if tree.survives(route) and tree.is_within(route, top) { @routes.has(top) }
+    }
   }
 }
 
@@ -100,6 +130,7 @@ pub fn Book.needed_tags(self, tree: Tree) -> List<Subject> {
 
 // Returns the book's tags in the tree: its own subjects in their old order, and then those added.
 pub fn Book.new_tags(self, tree: Tree) -> List<Subject> {
+  proved require @has_whole_paths(tree)
   claim result.size <= @tag_limit and result.all_distinct(tag => tag)
   claim if @has_own_routes(tree) { @may_have(tree, result) }
   claim every other: List<Subject> {
@@ -108,6 +139,7 @@ pub fn Book.new_tags(self, tree: Tree) -> List<Subject> {
 
   claim @has_needed(tree, result) or @is_full(tree, result)
   claim @changes_only_as_needed(tree, result)
+  claim @has_best_tags(tree, result)
 
   own = @own_subjects(tree)
   var tags = @needed_tags(tree)
@@ -117,8 +149,8 @@ pub fn Book.new_tags(self, tree: Tree) -> List<Subject> {
     pigeonhole(tags, tag => tag, other)
   }
 
-  if tags.size > @tag_limit { tags = most_useful(tree, tags, own, @tag_limit) }
-
+  proof all_needed_is_best(tree, self, tags)
+  if tags.size > @tag_limit { tags = @most_useful(tree, tags, own) }
   spec chosen = tags
 
   // A cataloger's tag that a narrower one implies adds no route, so it stays only if there's room.
@@ -134,37 +166,79 @@ pub fn Book.new_tags(self, tree: Tree) -> List<Subject> {
 
   order = own.keys()
   tags.sort_by_int(tag => order.find(tag) else order.size)
+  proof more_tags_stay_best(tree, self, tags, chosen)
   tags
 }
 
-// Picks the `count` tags that keep the most of the book's own subjects, and then the most routes.
-// On a tree, taking the best one each time gives the best set.
-fn most_useful(
-  tree: Tree,
-  candidates: [Subject],
-  own: Set<Subject>,
-  count: Limit,
-) -> List<Subject> {
-  proved require candidates.all_distinct(tag => tag)
-  claim result.size == count and every tag in result { candidates.has(tag) }
+// Fills the book's places with the tags that keep the most of its own subjects, and then the most
+// routes. On a tree, taking the best one each time gives the best set.
+fn Book.most_useful(self, tree: Tree, needed: [Subject], own: Set<Subject>) -> List<Subject> {
+  proved require @has_whole_paths(tree), needed.all_distinct(tag => tag)
+  proved require @has_needed(tree, needed), @may_have(tree, needed)
+  proved require every subject: Subject { own.has(subject) == @owns(tree, subject) }
+  claim result.size == @tag_limit and every tag in result { needed.has(tag) }
   claim result.all_distinct(tag => tag)
+  claim @has_best_tags(tree, result)
 
-  var left = copy candidates, picked = List<Subject>(), kept = Set<Subject>()
-  while picked.size < count {
+  var left = copy needed, picked = List<Subject>(), kept = Set<Subject>()
+  while picked.size < @tag_limit {
     invariant left.all_distinct(tag => tag) and picked.all_distinct(tag => tag)
     invariant every tag in left { not picked.has(tag) }
+    invariant every tag: Subject { needed.has(tag) == (left.has(tag) or picked.has(tag)) }
+    invariant every subject: Subject { kept.has(subject) == tree.finds(subject, picked) }
+    invariant @is_greedy(tree, needed, picked)
 
-    best = left.find_min_by(tag => {
-      saved = tree.path_from(tag).filter(subject => not kept.has(subject))
-      (-saved.count(subject => own.has(subject)), -saved.size)
-    }) else panic("there are more candidates than places")
+    earlier: ProofOnly<List<Subject>> = proof_only(picked)
+    best = left.find_max_by(tag => @saving(tree, tag, own, kept, earlier))
+      else panic("there are more needed tags than places")
+    prove every other in needed {
+      @does_as_well(tree, picked + [left[best]], picked + [other])
+    } by {
+      if picked.has(other) {
+        more_routes_do_as_well(tree, self, picked + [left[best]], picked + [other])
+      }
+    }
 
     tag = left.remove(best)
     kept.extend(tree.path_from(tag))
     picked.push(tag)
+    prove picked[..earlier.size] == earlier
+    prove every at in 0..earlier.size { picked[..at] == earlier[..at] }
+  }
+
+  prove every other: List<Subject> {
+    if other.size <= @tag_limit and @may_have(tree, other) { @does_as_well(tree, picked, other) }
+  } by {
+    greedy_is_best(tree, self, needed, picked, 0, other)
+    prove picked[..0] + other == other
   }
 
   picked
+}
+
+// How many of the book's own subjects a tag would add to those kept, and how many routes in all.
+fn Book.saving(
+  self,
+  tree: Tree,
+  tag: Subject,
+  own: Set<Subject>,
+  kept: Set<Subject>,
+  picked: ProofOnly<List<Subject>>,
+) -> (Int, Int) {
+  proved require @has_whole_paths(tree), @routes.has(tag), tree.survives(tag)
+  proved require every subject: Subject { own.has(subject) == @owns(tree, subject) }
+  proved require every subject: Subject { kept.has(subject) == tree.finds(subject, picked) }
+  claim result.0 == added_by(tree, @own_routes(tree), picked, tag)
+  claim result.1 == added_by(tree, @routes, picked, tag)
+
+  saved = tree.path_from(tag).filter(subject => not kept.has(subject))
+  proof tag_adds_saved(tree, @routes, picked, tag, saved)
+  proof tag_adds_saved(tree, @own_routes(tree), picked, tag, saved.filter(it => own.has(it)))
+  (saved.count(subject => own.has(subject)), saved.size)
+}
+
+spec fn added_by(tree: Tree, subjects: [Subject], picked: [Subject], tag: Subject) -> Int {
+  tree.count_finding(subjects, picked + [tag]) - tree.count_finding(subjects, picked)
 }
 
 // Returns how many books browsing found under each subject of the old catalog.

@@ -1,7 +1,7 @@
 // The whole move, from a thesaurus and its books to a tree and their new tags.
 part migration_lemmas
 
-import ./books { Book }
+import ./books { Book, needed_tags_suffice }
 import ./parents { choose_tree }
 import ./thesaurus { Subject, Thesaurus }
 import ./trees { Limit, Tree }
@@ -31,6 +31,9 @@ pub fn migrate(thesaurus: Thesaurus, books: [Book], max_depth: Limit) -> Migrati
 
   // If they don't all fit, it could only get a lost route back by giving up another.
   claim every at, book in books { wastes_no_tag(result.tree, book, result.new_tags[at]) }
+
+  // No tags within its limit would keep more of its own subjects, or as many and more routes.
+  claim every at, book in books { book.has_best_tags(result.tree, result.new_tags[at]) }
 
   // No tag is repeated or added without need, and a book only gives one up when it's at its limit.
   claim every at, book in books {
@@ -69,6 +72,7 @@ fn retag(thesaurus: Thesaurus, tree: Tree, book: Book) -> List<Subject> {
   proved require tree.follows(thesaurus) and book.is_from(thesaurus)
   claim result.size <= book.tag_limit and book.may_have(tree, result)
   claim loses_only_if_forced(tree, book, result) and wastes_no_tag(tree, book, result)
+  claim book.has_best_tags(tree, result)
   claim result.all_distinct(tag => tag) and book.changes_only_as_needed(tree, result)
   claim every subject: Subject {
     if tree.finds(subject, result) { book.routes.has(subject) }
@@ -78,6 +82,14 @@ fn retag(thesaurus: Thesaurus, tree: Tree, book: Book) -> List<Subject> {
     tag < tree.survivors.size and book.routes.has(tree.survivors[tag])
   } by {
     survivor_is_a_route(thesaurus, tree, book.routes, tag)
+  }
+
+  prove every route in book.routes {
+    every top: Subject {
+      if tree.survives(route) and tree.is_within(route, top) { book.routes.has(top) }
+    }
+  } by {
+    if tree.survives(route) { path_has_only_routes(thesaurus, tree, book.routes, route) }
   }
 
   tags = book.new_tags(tree)

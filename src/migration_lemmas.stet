@@ -47,41 +47,6 @@ proof fn finds_only_routes(thesaurus: Thesaurus, tree: Tree, routes: [Subject], 
   }
 }
 
-proof fn within_parent(tree: Tree, subject: Subject, middle: Subject, top: Subject) {
-  require tree.is_within(subject, middle), middle < tree.parents.size, tree.parents[middle] == top
-  claim tree.is_within(subject, top)
-  decreases tree.depths.get(subject) else 0
-
-  if subject != middle and tree.parents[subject] is some(parent) {
-    within_parent(tree, parent, middle, top)
-  }
-}
-
-proof fn needed_tag_is_within(tree: Tree, book: Book, tags: [Subject], route: Subject) {
-  require book.has_needed(tree, tags), book.routes.has(route), tree.survives(route)
-  claim tree.finds(route, tags)
-  decreases tree.max_depth - tree.depths[route]
-
-  if book.routes.first_where(other => tree.survives(other) and tree.parents[other] == route)
-      is some(child) {
-    needed_tag_is_within(tree, book, tags, child)
-    if tags.first_where(tag => tree.is_within(tag, child)) is some(found) {
-      within_parent(tree, found, child, route)
-    }
-  }
-}
-
-proof fn needed_tags_suffice(tree: Tree, book: Book, tags: [Subject]) {
-  require book.has_needed(tree, tags)
-  claim book.keeps_routes(tree, tags)
-
-  prove every route in book.routes {
-    if tree.survives(route) { tree.finds(route, tags) }
-  } by {
-    needed_tag_is_within(tree, book, tags, route)
-  }
-}
-
 proof fn no_route_is_below_needed(
   thesaurus: Thesaurus,
   tree: Tree,

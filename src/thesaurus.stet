@@ -21,9 +21,11 @@ pub fn Thesaurus.size(self) -> Size { @broader.size }
 
 pub fn Thesaurus.subjects(self) -> List<Subject> { List.filled_by(@size(), at => u32(at)) }
 
-// Whether `routes` has just the subjects from which browsing finds a book with these tags.
+// Whether `routes` has just the subjects from which browsing finds a book with these tags, each
+// once.
 pub spec fn Thesaurus.are_routes(self, tags: [Subject], routes: [Subject]) -> Bool {
-  (every tag in tags { routes.has(tag) })
+  routes.all_distinct(route => route)
+    and (every tag in tags { routes.has(tag) })
     and @has_all_broader(routes)
     and @all_lead_down_to(tags, routes)
 }
@@ -53,7 +55,7 @@ pub fn Thesaurus.routes_to(self, tags: [Subject]) -> List<Subject> {
   var routes = seen.keys(), done = 0
   while done < routes.size {
     invariant every subject: Subject { seen.has(subject) == routes.has(subject) }
-    invariant @all_lead_down_to(tags, routes)
+    invariant routes.all_distinct(route => route) and @all_lead_down_to(tags, routes)
     invariant every at in 0..done {
       routes[at] < @broader.size and every parent in @broader[routes[at]] { seen.has(parent) }
     }

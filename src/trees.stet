@@ -113,10 +113,24 @@ pub spec fn Tree.finds(self, subject: Subject, tags: [Subject]) -> Bool {
   any tag in tags { @is_within(tag, subject) }
 }
 
+// How many of `subjects` find a book with these tags.
+pub spec fn Tree.count_finding(self, subjects: [Subject], tags: [Subject]) -> Int {
+  subjects.count(subject => @finds(subject, tags))
+}
+
 // Returns the subject and those above it, from the bottom up.
 pub fn Tree.path_from(self, subject: Subject) -> List<Subject> {
+  claim result.all_distinct(it => it)
+  claim every top: Subject { result.has(top) == @is_within(subject, top) }
+
   var path: List<Subject> = [subject], at = subject
   while @parents[at] is some(parent) {
+    invariant path.all_distinct(it => it) and path.has(at)
+    invariant every it in path { (@depths.get(it) else 0) >= (@depths.get(at) else 0) }
+    invariant every top: Subject {
+      @is_within(subject, top) == (path.has(top) or @is_within(at, top))
+    }
+
     path.push(parent)
     at = parent
   }
