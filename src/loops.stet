@@ -4,7 +4,8 @@
 // A loop with no way out needs one of its own subjects to be made a top.
 import graph
 import ./books { Book, count_by_subject }
-import ./thesaurus { Subject, Thesaurus }
+import ./thesaurus { Subject, Thesaurus, route_leads_to_tag, within_itself }
+import ./tops { any_member_can_be_top, are_tops, first_tops }
 import ./trees { Limit }
 
 // Subjects that are each above the other share a group. One that's in no loop has its own.
@@ -47,20 +48,14 @@ pub fn loop_links(thesaurus: Thesaurus) -> List<LoopLink> {
 
 // Returns the subjects that have nothing above them, and one from each loop that has no way out.
 pub fn choose_tops(thesaurus: Thesaurus, books: [Book], max_depth: Limit) -> List<Subject> {
-  loops = Loops.of(thesaurus)
-  entering = count_entering(thesaurus, loops, books)
-  var tops = List<Subject>(), closed_loops = List<List<Subject>>()
-  for group in loops.groups {
-    if group.all(
-      member => thesaurus.broader[member].all(parent => loops.has_link(member, parent))
-    ) {
-      if group is [top] {
-        tops.push(top)
-      } else {
-        closed_loops.push(group.sorted_by(member => -entering[member]))
-      }
-    }
-  }
+  claim are_tops(thesaurus, result)
+
+  entering = count_entering(thesaurus, Loops.of(thesaurus), books)
+  firsts = first_tops(thesaurus)
+  tops = firsts.filter(top => is_alone(thesaurus, top))
+  looped = firsts.filter(top => not is_alone(thesaurus, top))
+  closed_loops = looped.map(first => loop_members(thesaurus, first, entering))
+  prove are_tops(thesaurus, tops + looped)
 
   var coverage = Coverage {
     thesaurus,
@@ -70,7 +65,32 @@ pub fn choose_tops(thesaurus: Thesaurus, books: [Book], max_depth: Limit) -> Lis
   }
 
   coverage.count(tops, 1)
-  tops + coverage.choose_loop_tops(closed_loops)
+  loop_tops = coverage.choose_loop_tops(closed_loops)
+  prove every top in tops { thesaurus.is_within(top, top) } by { within_itself(thesaurus, top) }
+  prove every at, top in loop_tops {
+    top < thesaurus.size() and thesaurus.is_within(looped[at], top)
+  }
+
+  proof any_member_can_be_top(thesaurus, tops + looped, tops + loop_tops)
+  tops + loop_tops
+}
+
+fn is_alone(thesaurus: Thesaurus, top: Subject) -> Bool {
+  thesaurus.broader[top].all(parent => parent == top)
+}
+
+// Returns the subjects of a loop that has no way out, starting where the most books come into it.
+fn loop_members(thesaurus: Thesaurus, first: Subject, entering: [Int]) -> List<Subject> {
+  claim every member in result {
+    member < thesaurus.size() and thesaurus.is_within(first, member)
+  }
+
+  members = thesaurus.routes_to([first])
+  prove every at, member in members { thesaurus.is_within(first, member) } by {
+    route_leads_to_tag(thesaurus, [first], members, at)
+  }
+
+  members.sorted_by(member => (-entering[member], member))
 }
 
 // Counts the books that reach each subject other than along a loop's link. All of a loop's subjects
@@ -126,6 +146,8 @@ fn Coverage.saving(self, top: Subject, max_depth: Int) -> Saving {
 // Loops can share what's below them, so this goes round until each has the best top given the
 // others. A top only changes for one that saves more, so it ends.
 fn Coverage.choose_loop_tops(edit self, loops: [List<Subject>]) -> List<Subject> {
+  claim result.size == loops.size and every at, top in result { loops[at].has(top) }
+
   var tops = loops.map(members => members[0]), at = 0, settled = 0
   for top in tops { @count([top], 1) }
   while settled < loops.size {
@@ -141,6 +163,8 @@ fn Coverage.choose_loop_tops(edit self, loops: [List<Subject>]) -> List<Subject>
 }
 
 fn Coverage.best_top(self, members: [Subject], current: Subject) -> Subject {
+  claim result == current or members.has(result)
+
   everything = @saving(current, @thesaurus.size())
   var best = current, most = @saving(current, @max_depth)
   for member in members {

@@ -1,4 +1,5 @@
 // The old thesaurus: a web in which a subject may have several broader subjects, and even loops.
+part thesaurus_lemmas
 
 // A subject's position in the thesaurus.
 pub type Subject = u32
@@ -7,11 +8,43 @@ pub type Thesaurus {
   pub readonly broader: List<List<Subject>>,
   pub readonly narrower: List<List<Subject>>,
 }
+  claim @narrower.size == @broader.size <= 1 << 32
+  claim every subject: Subject {
+    every parent: Subject {
+      lists(@narrower, parent, subject) == lists(@broader, subject, parent)
+    }
+  }
+
+spec fn lists(links: [List<Subject>], from: Subject, to: Subject) -> Bool {
+  from < links.size and links[from].has(to)
+}
 
 pub fn Thesaurus.new(take broader: List<List<Subject>>) -> Thesaurus {
+  require broader.size <= 1 << 32
+  claim result.broader == old broader
+
   var narrower = List.filled(broader.size, List<Subject>())
   for at, parents in broader {
-    for parent in parents { narrower[parent].push(u32(at)) }
+    invariant every subject: Subject {
+      every other: Subject {
+        lists(narrower, other, subject) == (subject < at and lists(broader, subject, other))
+      }
+    }
+
+    for done, parent in parents {
+      invariant every subject: Subject {
+        every other: Subject {
+          lists(narrower, other, subject)
+            == if subject == at {
+              parents[..done].has(other)
+            } else {
+              subject < at and lists(broader, subject, other)
+            }
+        }
+      }
+
+      narrower[parent].push(u32(at))
+    }
   }
 
   Thesaurus { broader, narrower }
@@ -31,7 +64,26 @@ pub spec fn Thesaurus.are_routes(self, tags: [Subject], routes: [Subject]) -> Bo
 }
 
 pub spec fn Thesaurus.has_link(self, subject: Subject, parent: Subject) -> Bool {
-  subject < @broader.size and @broader[subject].has(parent)
+  lists(@broader, subject, parent)
+}
+
+// Whether there's a way down from `top` to `subject` that takes at most this many links.
+pub spec fn Thesaurus.leads_down(self, top: Subject, subject: Subject, links: Int) -> Bool {
+  decreases links
+
+  if links < 0 { return false }
+  subject == top
+    or (links > 0
+      and subject < @broader.size
+      and any parent in @broader[subject] { @leads_down(top, parent, links - 1) })
+}
+
+spec data Way { links: Int }
+
+// Whether browsing `top` finds what's tagged with `subject`.
+pub spec fn Thesaurus.is_within(self, subject: Subject, top: Subject) -> Bool {
+  opaque
+  any way: Way { @leads_down(top, subject, way.links) }
 }
 
 pub spec fn Thesaurus.has_all_broader(self, subjects: [Subject]) -> Bool {
