@@ -1,6 +1,6 @@
 // Chooses each subject's one parent.
-import ./books { Book, count_by_subject }
-import ./loops { choose_tops }
+import ./books { Book }
+import ./shallowest { shallowest_tree }
 import ./thesaurus { Subject, Thesaurus }
 import ./trees { Limit, Tree }
 
@@ -9,7 +9,7 @@ import ./trees { Limit, Tree }
 pub fn choose_tree(thesaurus: Thesaurus, books: [Book], max_depth: Limit) -> Tree {
   claim result.follows(thesaurus) and result.max_depth == max_depth
 
-  start = checked_tree(thesaurus, shallowest_parents(thesaurus, books, max_depth), max_depth)
+  start = shallowest_tree(thesaurus, books, max_depth)
   var search = Search(thesaurus, books, start)
   while search.improve_each() {}
 
@@ -23,22 +23,6 @@ fn checked_tree(thesaurus: Thesaurus, parents: [Subject?], max_depth: Limit) -> 
   tree = Tree.of(parents, max_depth) else panic("the chosen parents have a loop")
   if not tree.follows(thesaurus) { panic("a chosen parent wasn't a broader subject") }
   tree
-}
-
-fn shallowest_parents(thesaurus: Thesaurus, books: [Book], max_depth: Limit) -> List<Subject?> {
-  var level_of = List.filled(thesaurus.size(), 0)
-  for level, subjects in thesaurus.levels_from(
-    choose_tops(thesaurus, books, max_depth),
-    thesaurus.size(),
-  ) {
-    for subject in subjects { level_of[subject] = level }
-  }
-
-  book_counts = count_by_subject(thesaurus, books)
-  thesaurus.subjects().map(subject => {
-    higher = thesaurus.broader[subject].filter(parent => level_of[parent] < level_of[subject])
-    higher.min_by(parent => -book_counts[parent])
-  })
 }
 
 // How many tags a book needs to keep its routes, and how many of those it doesn't have yet.

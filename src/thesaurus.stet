@@ -124,18 +124,84 @@ pub fn Thesaurus.routes_to(self, tags: [Subject]) -> List<Subject> {
 
 // Returns the tops, and then each level below them. A subject goes by its shortest way down.
 pub fn Thesaurus.levels_from(self, tops: [Subject], max_depth: Int) -> List<List<Subject>> {
+  claim @are_levels(tops, result)
+  claim if result.size < max_depth { @are_all_levels(tops, result, []) }
+
   var is_seen = List.filled(@size(), false), levels = List<List<Subject>>(), level = copy tops
-  for top in tops { is_seen[top] = true }
+  for at, top in tops {
+    invariant every it: Subject { (is_seen.get(it) == true) == tops[..at].has(it) }
+
+    is_seen[top] = true
+  }
+
   while not level.is_empty() and levels.size < max_depth {
-    var next = List<Subject>()
-    for subject in level {
-      for child in @narrower[subject] {
-        if not replace(edit is_seen[child], true) { next.push(child) }
-      }
+    invariant @are_levels(tops, levels + [level]) and @are_all_levels(tops, levels, level)
+    invariant every it: Subject {
+      (is_seen.get(it) == true) == (level.has(it) or any earlier in levels { earlier.has(it) })
     }
 
+    next = @unseen_children(level, edit is_seen)
     levels.push(replace(edit level, next))
   }
 
   levels
+}
+
+// Whether the tops come first, and each other subject is in one level, just below a parent.
+pub spec fn Thesaurus.are_levels(self, tops: [Subject], levels: [List<Subject>]) -> Bool {
+  (levels.is_empty() or levels[0] == tops) and every at in 1..levels.size {
+    every subject in levels[at] {
+      @has_parent_in(subject, levels[at - 1])
+        and every earlier in 0..at { not levels[earlier].has(subject) }
+    }
+  }
+}
+
+// Whether no subject is left out or is more than a level below a parent, once `next` is added.
+pub spec fn Thesaurus.are_all_levels(
+  self,
+  tops: [Subject],
+  levels: [List<Subject>],
+  next: [Subject],
+) -> Bool {
+  (if levels.is_empty() { next == tops }) and every at, level in levels {
+    every child: Subject {
+      if @has_parent_in(child, level) {
+        (at == levels.size - 1 and next.has(child))
+          or any near, subjects in levels { near <= at + 1 and subjects.has(child) }
+      }
+    }
+  }
+}
+
+pub spec fn Thesaurus.has_parent_in(self, subject: Subject, parents: [Subject]) -> Bool {
+  any parent in parents { @has_link(subject, parent) }
+}
+
+// Marks them as seen too.
+fn Thesaurus.unseen_children(self, parents: [Subject], edit is_seen: List<Bool>) -> List<Subject> {
+  claim every it: Subject {
+    result.has(it) == (@has_parent_in(it, parents) and (old is_seen).get(it) != true)
+  }
+
+  claim every it: Subject {
+    (is_seen.get(it) == true) == ((old is_seen).get(it) == true or result.has(it))
+  }
+
+  children = parents.flat_map(parent => @narrower[parent])
+  prove every it: Subject { children.has(it) == @has_parent_in(it, parents) }
+  var unseen = List<Subject>()
+  for at, child in children {
+    invariant every it: Subject {
+      unseen.has(it) == (children[..at].has(it) and (old is_seen).get(it) != true)
+    }
+
+    invariant every it: Subject {
+      (is_seen.get(it) == true) == ((old is_seen).get(it) == true or unseen.has(it))
+    }
+
+    if not replace(edit is_seen[child], true) { unseen.push(child) }
+  }
+
+  unseen
 }

@@ -1,4 +1,6 @@
 // The new catalog's strict tree, and the folding of the subjects that are too deep for it.
+part trees_lemmas
+
 import ./thesaurus { Subject, Thesaurus }
 
 // The most levels that the tree may have, or the most tags that a book may.
@@ -27,7 +29,7 @@ pub type Tree {
     }
   }
 
-spec fn is_below_parent(parents: [Subject?], depths: [Size], at: Int) -> Bool {
+pub spec fn is_below_parent(parents: [Subject?], depths: [Size], at: Int) -> Bool {
   0 <= at < parents.size
     and parents.size == depths.size
     and if parents[at] is some(parent) {
@@ -37,9 +39,33 @@ spec fn is_below_parent(parents: [Subject?], depths: [Size], at: Int) -> Bool {
     }
 }
 
+// Whether the way up from the subject comes to a top within this many levels, counting both.
+pub spec fn reaches_top(parents: [Subject?], subject: Subject, levels: Int) -> Bool {
+  decreases levels
+
+  if levels < 1 or subject >= parents.size { return false }
+  if parents[subject] is some(parent) { reaches_top(parents, parent, levels - 1) } else { true }
+}
+
+pub spec fn all_reach_top(parents: [Subject?], levels: Int) -> Bool {
+  every subject: Subject {
+    if subject < parents.size { reaches_top(parents, subject, levels) }
+  }
+}
+
+pub fn Tree.new(parents: [Subject?], max_depth: Limit) -> Tree {
+  proved require all_reach_top(parents, parents.size)
+  claim result.parents == parents and result.max_depth == max_depth
+
+  tree = Tree.of(parents, max_depth)
+  prove tree is not none  // So no claim rests on the panic.
+  tree else panic("the parents were proved to have no loop")
+}
+
 // Builds the tree with these parents, or returns none if they have a loop.
 pub fn Tree.of(parents: [Subject?], max_depth: Limit) -> Tree? {
   claim if result is some(tree) { tree.parents == parents and tree.max_depth == max_depth }
+  claim if all_reach_top(parents, parents.size) { result is not none }
 
   // A subject's depth is 0 until it's placed, which is always after its parent.
   var depths = List.filled(parents.size, Size(0)), survivors = List.filled(parents.size, u32(0))
@@ -49,6 +75,10 @@ pub fn Tree.of(parents: [Subject?], max_depth: Limit) -> Tree? {
     var subject = u32(start), waiting = List<Subject>()
     while depths[start] == 0 {
       invariant every at in 0..start { depths[at] > 0 }
+      invariant if all_reach_top(parents, parents.size) {
+        reaches_top(parents, subject, parents.size - waiting.size)
+          and every at, below in waiting { reaches_top(parents, below, parents.size - at) }
+      }
 
       if depths[subject] > 0 {
         subject = waiting.pop() else panic("start is waiting until it's placed")
@@ -153,5 +183,29 @@ pub fn Tree.routes_to(self, tags: [Subject]) -> Set<Subject> {
 pub fn Tree.follows(self, thesaurus: Thesaurus) -> Bool {
   @parents.size == thesaurus.size() and every at, parent in @parents {
     if parent is some(chosen) { thesaurus.broader[at].has(chosen) } else { true }
+  }
+}
+
+pub spec fn Tree.is_top(self, subject: Subject) -> Bool {
+  subject < @parents.size and @parents[subject] is none
+}
+
+// Whether all that used to be above a top was in a loop with it, and that loop has no other top.
+pub spec fn Tree.has_only_forced_tops(self, thesaurus: Thesaurus) -> Bool {
+  every top: Subject {
+    every above: Subject {
+      if @is_top(top) and above < thesaurus.size() and thesaurus.is_within(top, above) {
+        thesaurus.is_within(above, top) and (above == top or not @is_top(above))
+      }
+    }
+  }
+}
+
+// Whether every subject survives that has any way down from a top within the depth limit.
+pub spec fn Tree.folds_only_if_forced(self, thesaurus: Thesaurus) -> Bool {
+  every top: Subject {
+    every subject: Subject {
+      if @is_top(top) and thesaurus.leads_down(top, subject, @max_depth - 1) { @survives(subject) }
+    }
   }
 }
