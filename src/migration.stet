@@ -14,6 +14,12 @@ pub fn migrate(thesaurus: Thesaurus, books: [Book], max_depth: Limit) -> Migrati
   claim result.tree.follows(thesaurus) and result.tree.max_depth == max_depth
   claim result.new_tags.size == books.size
 
+  // A subject is only left at the top if it had nothing above it, or it's the one top of its loop.
+  claim result.tree.has_only_forced_tops(thesaurus)
+
+  // A subject is folded only if every way down to it from a top is over the depth limit.
+  claim result.tree.folds_only_if_forced(thesaurus)
+
   // No book has more tags than its limit, or a tag for a folded subject.
   claim every at, book in books {
     result.new_tags[at].size <= book.tag_limit and book.may_have(result.tree, result.new_tags[at])

@@ -1,27 +1,25 @@
 // Chooses each subject's one parent.
+part parents_lemmas
+
 import ./books { Book }
 import ./shallowest { shallowest_tree }
 import ./thesaurus { Subject, Thesaurus }
-import ./trees { Limit, Tree }
+import ./trees { Limit, Tree, all_reach_top, depth_is_exact, reaches_top, size_suffices }
 
 // Starts from the shallowest tree, which folds only what it must. Then it moves one subject at a
 // time to a parent that suits the books better, while it can do that without folding any more.
 pub fn choose_tree(thesaurus: Thesaurus, books: [Book], max_depth: Limit) -> Tree {
   claim result.follows(thesaurus) and result.max_depth == max_depth
+  claim result.has_only_forced_tops(thesaurus) and result.folds_only_if_forced(thesaurus)
 
   start = shallowest_tree(thesaurus, books, max_depth)
   var search = Search(thesaurus, books, start)
   while search.improve_each() {}
 
   parents = thesaurus.subjects().map(subject => search.parents[subject] else start.parents[subject])
-  checked_tree(thesaurus, parents, max_depth)
-}
-
-fn checked_tree(thesaurus: Thesaurus, parents: [Subject?], max_depth: Limit) -> Tree {
-  claim result.follows(thesaurus) and result.max_depth == max_depth
-
-  tree = Tree.of(parents, max_depth) else panic("the chosen parents have a loop")
-  if not tree.follows(thesaurus) { panic("a chosen parent wasn't a broader subject") }
+  proof whole_has_no_loop(thesaurus, start, search.parents, parents)
+  tree = Tree(parents, max_depth)
+  proof tops_and_survivors_stay(thesaurus, start, search.parents, tree)
   tree
 }
 
@@ -56,10 +54,41 @@ type Search {
   needs: List<Need>,             // These are by book.
   books_under: List<List<u32>>,  // This is only filled in for the subjects that have a choice.
 }
+  claim rearranges(@thesaurus, @start, @parents)
+  claim every at, affected in @books_under {
+    affected.is_empty() or (at < @parents.size and @parents[at] is not none)
+  }
+
+// Whether `parents` puts the survivors of `start` under the same tops, by old links between them,
+// with no loop and within the depth limit.
+spec fn rearranges(thesaurus: Thesaurus, start: Tree, parents: [Subject?]) -> Bool {
+  parents.size == start.parents.size
+    and all_reach_top(parents, start.max_depth)
+    and every subject: Subject {
+      subject >= parents.size
+        or if parents[subject] is some(parent) {
+          start.survives(subject)
+            and not start.is_top(subject)
+            and start.survives(parent)
+            and thesaurus.has_link(subject, parent)
+        } else {
+          start.is_top(subject) or not start.survives(subject)
+        }
+    }
+}
 
 fn Search.new(thesaurus: Thesaurus, books: [Book], start: Tree) -> Search {
+  proved require start.follows(thesaurus)
+  claim identical(result.thesaurus, thesaurus) and identical(result.start, start)
+
   parents = thesaurus.subjects()
     .map(subject => if start.survives(subject) { start.parents[subject] } else { none })
+  prove every subject: Subject {
+    if start.survives(subject) { reaches_top(parents, subject, start.max_depth) }
+  } by {
+    survivor_reaches_top(start, parents, subject, start.max_depth)
+  }
+
   has_choice = thesaurus.subjects().map(subject => {
     parents[subject] is not none
       and thesaurus.broader[subject].count(parent => start.survives(parent)) > 1
@@ -79,6 +108,8 @@ fn Search.new(thesaurus: Thesaurus, books: [Book], start: Tree) -> Search {
 
 // Returns whether any subject moved. Each move lessens the harm, so the moves come to an end.
 fn Search.improve_each(edit self) -> Bool {
+  claim identical(@thesaurus, old @thesaurus) and identical(@start, old @start)
+
   var has_moved = false
   for subject in @thesaurus.subjects() {
     if @better_parent(subject) is some(parent) {
@@ -91,13 +122,21 @@ fn Search.improve_each(edit self) -> Bool {
   has_moved
 }
 
+spec fn Search.can_move(self, subject: Subject, parent: Subject) -> Bool {
+  subject < @parents.size and rearranges(@thesaurus, @start, @parents.with_item_at(subject, parent))
+}
+
 fn Search.better_parent(self, subject: Subject) -> Subject? {
+  claim if result is some(parent) { @can_move(subject, parent) }
+
   affected = @books_under[subject]
   if affected.is_empty() { return none }
 
   var best: Subject? = none, least = Harm {}
   for at in affected { least.add(@needs[at], @books[at].tag_limit) }
   for parent in @thesaurus.broader[subject] {
+    invariant if best is some(to) { @can_move(subject, to) }
+
     if @parents[subject] == parent or not @fits_under(subject, parent) { continue }
     var harm = Harm {}
     for at in affected {
@@ -112,23 +151,65 @@ fn Search.better_parent(self, subject: Subject) -> Subject? {
 
 // Whether the subject and all that's below it can go there with no loop and no folding.
 fn Search.fits_under(self, subject: Subject, parent: Subject) -> Bool {
+  proved require subject < @parents.size
+  claim if result {
+    @start.survives(parent)
+      and all_reach_top(@parents.with_item_at(subject, parent), @start.max_depth)
+  }
+
   if not @start.survives(parent) { return false }
 
+  spec moved = @parents.with_item_at(subject, parent)
   var depth = 0, above: Subject? = parent
   while above is some(at) {
+    invariant if above is some(next) {
+      every levels: Int {
+        if reaches_top(moved, next, levels - depth) { reaches_top(moved, parent, levels) }
+      }
+    } else {
+      reaches_top(moved, parent, depth)
+    }
+
     if at == subject { return false }
     depth += 1
     above = @parents[at]
   }
 
   var level: List<Subject> = [subject]
+  spec var checked = level[..0]
   while not level.is_empty() {
+    invariant checked.has(subject) or level.has(subject)
+    invariant every it in level { reaches_top(moved, it, depth + 1) }
+    invariant every it in checked { reaches_top(moved, it, @start.max_depth) }
+    invariant every child: Subject {
+      if is_child(@parents, child, checked) { checked.has(child) or level.has(child) }
+    }
+
     if depth >= @start.max_depth { return false }
     depth += 1
-    level = level.flat_map(at => @thesaurus.narrower[at].filter(child => @parents[child] == at))
+    spec checked += level
+    level = @children(level)
+  }
+
+  prove every other: Subject {
+    if other < moved.size { reaches_top(moved, other, @start.max_depth) }
+  } by {
+    if not checked.has(other) {
+      others_stay(@parents, subject, parent, checked, other, @start.max_depth)
+    }
   }
 
   true
+}
+
+fn Search.children(self, subjects: [Subject]) -> List<Subject> {
+  claim every child: Subject { result.has(child) == is_child(@parents, child, subjects) }
+
+  subjects.flat_map(at => @thesaurus.narrower[at].filter(child => @parents[child] == at))
+}
+
+spec fn is_child(parents: [Subject?], child: Subject, subjects: [Subject]) -> Bool {
+  child < parents.size and parents[child] is some(parent) and subjects.has(parent)
 }
 
 // A move only changes whether the old parent and the new one need tags. Each needs one when it
