@@ -14,20 +14,57 @@ pub data Problem { line: Int, message: Text }
 pub data Invalid { problems: List<Problem> }
 
 // `ids` and `names` are by subject.
-pub data Terms {
-  ids: List<Text>,
-  names: List<Text>,
+pub type Terms {
+  pub readonly ids: List<Text>,
+  pub readonly names: List<Text>,
   by_id: Map<Text, Subject>,
-  thesaurus: Thesaurus,
+  pub readonly thesaurus: Thesaurus,
+}
+  claim @ids.size == @names.size == @thesaurus.size()
+  // An id that's written in a cell names just one subject.
+  claim are_unique(@ids) and every id in @ids { not id.contains(id_separator) }
+  claim is_index(@by_id, @ids)
+
+pub spec fn are_unique(ids: [Text]) -> Bool {
+  ids.all_distinct(id => id) and every id in ids { not id.is_empty() }
+}
+
+spec fn is_index(by_id: Map<Text, Subject>, ids: [Text]) -> Bool {
+  every id, subject in by_id { subject < ids.size and ids[subject] == id }
+}
+
+// Whether `subjects` are just those whose ids are `listed`.
+spec fn are_listed(subjects: [Subject], ids: [Text], listed: [Str]) -> Bool {
+  (every subject in subjects {
+    subject < ids.size and any id in listed { id == ids[subject] }
+  })
+    and every id in listed {
+      any subject in subjects { id == ids[subject] }
+    }
 }
 
 // `ids`, `books` and the sheet's rows are in the same order.
-pub data Records { ids: List<Text>, books: List<Book>, sheet: Sheet, subjects_column: Size }
+pub type Records {
+  pub readonly ids: List<Text>,
+  pub readonly books: List<Book>,
+  pub readonly sheet: Sheet,
+  pub readonly subjects_column: Size,
+}
+  claim @ids.size == @books.size == @sheet.rows.size
 
 pub data Sheet { header: Row, rows: List<Row> }
 pub data Row { line: Int, cells: List<Text> }
 
 pub fn read_terms(text: Str) -> Terms {
+  // A subject's parents are those that its row lists.
+  claim if succeeds
+      and Sheet.read(text) returns file
+      and file.required_column("broader") returns column {
+    file.rows.size == result.ids.size and every at, row in file.rows {
+      are_listed(result.thesaurus.broader[at], result.ids, row.ids_in(column))
+    }
+  }
+
   sheet = Sheet.read(text)
   (id_column, broader_column) = (sheet.required_column("id"), sheet.required_column("broader"))
   name_column = sheet.column("name") else id_column
@@ -35,6 +72,11 @@ pub fn read_terms(text: Str) -> Terms {
   var problems = List<Problem>(), by_id = Map<Text, Subject>()
   ids = sheet.ids(id_column, edit problems)
   for at, id in ids {
+    invariant is_index(by_id, ids)
+    invariant if problems.is_empty() {
+      are_unique(ids) and every earlier in 0..at { not ids[earlier].contains(id_separator) }
+    }
+
     by_id[id] = u32(at)
     if id.contains(id_separator) {
       problems.push(sheet.rows[at].problem("an id can't contain {id_separator}"))
@@ -42,7 +84,16 @@ pub fn read_terms(text: Str) -> Terms {
   }
 
   var broader = List<List<Subject>>()
-  for row in sheet.rows {
+  for at, row in sheet.rows {
+    invariant broader.size == at
+    invariant if problems.is_empty() {
+      are_unique(ids)
+        and (every id in ids { not id.contains(id_separator) })
+        and every earlier in 0..at {
+          are_listed(broader[earlier], ids, sheet.rows[earlier].ids_in(broader_column))
+        }
+    }
+
     broader.push(row.subjects(broader_column, by_id, edit problems))
   }
 
@@ -61,13 +112,26 @@ pub fn read_records(text: Str, terms: Terms, usual_limit: Limit) -> Records {
     every book in result.books { book.is_from(terms.thesaurus) }
   }
 
+  // A book's tags are those that its row lists.
+  claim if succeeds {
+    every at, row in result.sheet.rows {
+      are_listed(result.books[at].tags, terms.ids, row.ids_in(result.subjects_column))
+    }
+  }
+
   sheet = Sheet.read(text)
   (id_column, subjects_column) = (sheet.required_column("id"), sheet.required_column("subjects"))
   limit_column = sheet.column("tag_limit")
 
   var problems = List<Problem>(), books = List<Book>()
   ids = sheet.ids(id_column, edit problems)
-  for row in sheet.rows {
+  for at, row in sheet.rows {
+    invariant if problems.is_empty() {
+      books.size == at and every earlier in 0..at {
+        are_listed(books[earlier].tags, terms.ids, sheet.rows[earlier].ids_in(subjects_column))
+      }
+    }
+
     tags = row.subjects(subjects_column, terms.by_id, edit problems)
     if row.tag_limit(limit_column, usual_limit) is some(limit) {
       books.push(Book(terms.thesaurus, tags, limit))
@@ -116,8 +180,15 @@ fn Sheet.required_column(self, name: Str) -> Size {
 }
 
 fn Sheet.ids(self, column: Size, edit problems: List<Problem>) -> List<Text> {
+  claim result.size == @rows.size
+  claim if problems.is_empty() { are_unique(result) }
+
   var ids = List<Text>(), first_lines = Map<Text, Int>()
   for row in @rows {
+    invariant if problems.is_empty() {
+      are_unique(ids) and every it in ids { first_lines.has(it) }
+    }
+
     id = unicode.trim(row.cells[column])
     ids.push(id)
     if id.is_empty() {
@@ -134,6 +205,13 @@ fn Sheet.ids(self, column: Size, edit problems: List<Problem>) -> List<Text> {
 
 fn Row.problem(self, message: Str) -> Problem { Problem { line: @line, message } }
 
+fn Row.ids_in(self, column: Size) -> List<Str> {
+  var ids = @cells[column].split_text(id_separator)
+  for edit id in ids { id = unicode.trim(id) }
+  ids.retain(id => not id.is_empty())
+  ids
+}
+
 // Returns the subjects that a cell lists, each once.
 fn Row.subjects(
   self,
@@ -141,10 +219,24 @@ fn Row.subjects(
   by_id: Map<Text, Subject>,
   edit problems: List<Problem>,
 ) -> List<Subject> {
+  claim if problems.is_empty() {
+    (old problems).is_empty() and every ids: List<Text> {
+      if is_index(by_id, ids) { are_listed(result, ids, @ids_in(column)) }
+    }
+  }
+
+  listed = @ids_in(column)
   var subjects = Set<Subject>()
-  for part in @cells[column].split_text(id_separator) {
-    id = unicode.trim(part)
-    if id.is_empty() { continue }
+  for at, id in listed {
+    invariant every subject in subjects {
+      any it in listed { by_id.get(it) == subject }
+    }
+
+    invariant if problems.is_empty() {
+      (old problems).is_empty()
+        and every it in listed[..at] { by_id.get(it) is some(found) and subjects.has(found) }
+    }
+
     if by_id.get(id) is some(subject) {
       subjects.add(subject)
     } else {
