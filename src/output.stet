@@ -2,7 +2,7 @@
 import csv
 import file_trees
 import system
-import ./catalog { Catalog, book_rows, reference_rows, tree_rows }
+import ./catalog { Catalog, book_rows, reference_rows }
 import ./reports { browsing_rows, loop_rows, loss_rows }
 
 // A report is opened in a spreadsheet, so its cells are escaped to keep them from running as
@@ -50,7 +50,10 @@ fn OutputFile.write<E>(self, catalog: Catalog, add: fn([u8]) fails E) {
 
 fn OutputFile.rows<E>(self, catalog: Catalog, add_row: fn([Text]) fails E) {
   match self {
-    :tree => tree_rows(catalog, add_row)
+    :tree => {
+      add_row(["id", "name", "parent", "depth"])
+      for row in catalog.tree_rows() { add_row(row) }
+    }
     :cross_references => reference_rows(catalog, add_row)
     :books => book_rows(catalog, add_row)
     :browsing => browsing_rows(catalog, add_row)
