@@ -43,19 +43,21 @@ spec fn Catalog.is_tree_row(self, row: [Text], subject: Subject) -> Bool {
     }
 }
 
+// Whether there's a row for each survivor, and for nothing else.
+spec fn Catalog.are_tree_rows(self, rows: [List<Text>]) -> Bool {
+  (every row in rows {
+    any subject: Subject { @is_tree_row(row, subject) }
+  })
+    and every subject: Subject {
+      not @moved.tree.survives(subject) or any row in rows { @is_tree_row(row, subject) }
+    }
+}
+
 // The rows of tree.csv, below its header.
 pub fn Catalog.tree_rows(self) -> List<List<Text>> {
-  // There's a row for each survivor and for nothing else, and no id has two.
-  claim every row in result {
-    any subject: Subject { @is_tree_row(row, subject) }
-  }
+  claim @are_tree_rows(result)
 
-  claim every subject: Subject {
-    if @moved.tree.survives(subject) {
-      any row in result { @is_tree_row(row, subject) }
-    }
-  }
-
+  // No id has two rows.
   claim every at, row in result {
     every earlier in 0..at { result[earlier][0] != row[0] }
   }
@@ -85,10 +87,76 @@ pub fn book_rows<E>(catalog: Catalog, add_row: fn([Text]) fails E) {
   }
 }
 
-pub fn reference_rows<E>(catalog: Catalog, add_row: fn([Text]) fails E) {
-  terms = catalog.terms
-  add_row(["from", "from_name", "kind", "to", "to_name"])
-  for Reference { from, kind, to } in cross_references(terms.thesaurus, catalog.moved.tree) {
-    add_row([terms.ids[from], terms.names[from], kind.words, terms.ids[to], terms.names[to]])
+spec fn Catalog.is_reference_row(self, row: [Text], reference: Reference) -> Bool {
+  [from, from_name, kind, to, to_name] = row else return false
+  reference.is_due(@terms.thesaurus, @moved.tree)
+    and from == @terms.ids[reference.from]
+    and from_name == @terms.names[reference.from]
+    and kind == reference.kind.words
+    and to == @terms.ids[reference.to]
+    and to_name == @terms.names[reference.to]
+}
+
+// Whether there's a row for each reference that's due, and for nothing else.
+spec fn Catalog.are_reference_rows(self, rows: [List<Text>]) -> Bool {
+  (every row in rows {
+    any reference: Reference { @is_reference_row(row, reference) }
+  })
+    and every reference: Reference {
+      not reference.is_due(@terms.thesaurus, @moved.tree)
+        or any row in rows { @is_reference_row(row, reference) }
+    }
+}
+
+// The rows of cross_references.csv, below its header.
+pub fn Catalog.reference_rows(self) -> List<List<Text>> {
+  claim @are_reference_rows(result)
+
+  // No id has two "see" rows.
+  claim every at, row in result {
+    every earlier in 0..at {
+      not (redirects(row, row[0]) and redirects(result[earlier], row[0]))
+    }
   }
+
+  cross_references(@terms.thesaurus, @moved.tree).map(reference => @reference_row(reference))
+}
+
+fn Catalog.reference_row(self, reference: Reference) -> List<Text> {
+  claim if reference.is_due(@terms.thesaurus, @moved.tree) { @is_reference_row(result, reference) }
+
+  Reference { from, kind, to } = reference
+  [@terms.ids[from], @terms.names[from], kind.words, @terms.ids[to], @terms.names[to]]
+}
+
+spec fn redirects(row: [Text], id: Str) -> Bool {
+  row.size == 5 and row[0] == id and row[2] == "see"
+}
+
+spec fn has_row(rows: [List<Text>], id: Str) -> Bool {
+  any row in rows { row.size > 0 and row[0] == id }
+}
+
+// Every old id is either in tree.csv, or has a "see" row that names an id which is, and never both.
+pub proof fn no_old_id_is_stranded(
+  catalog: Catalog,
+  subject: Subject,
+  listed: [List<Text>],
+  references: [List<Text>],
+) {
+  require subject < catalog.terms.ids.size
+  require catalog.are_tree_rows(listed), catalog.are_reference_rows(references)
+
+  spec id = catalog.terms.ids[subject]
+  claim has_row(listed, id) != any row in references { redirects(row, id) }
+  claim every row in references { has_row(listed, row[3]) }
+
+  tree = catalog.moved.tree
+  see = Reference { from: subject, kind: :see, to: tree.survivors[subject] }
+  prove every it: Subject {
+    if tree.survives(it) { has_row(listed, catalog.terms.ids[it]) }
+  }
+
+  prove has_row(listed, id) == tree.survives(subject)
+  prove tree.survives(subject) or see.is_due(catalog.terms.thesaurus, tree)
 }

@@ -2,7 +2,7 @@
 import csv
 import file_trees
 import system
-import ./catalog { Catalog, book_rows, reference_rows }
+import ./catalog { Catalog, book_rows }
 import ./reports { browsing_rows, loop_rows, loss_rows }
 
 // A report is opened in a spreadsheet, so its cells are escaped to keep them from running as
@@ -54,7 +54,10 @@ fn OutputFile.rows<E>(self, catalog: Catalog, add_row: fn([Text]) fails E) {
       add_row(["id", "name", "parent", "depth"])
       for row in catalog.tree_rows() { add_row(row) }
     }
-    :cross_references => reference_rows(catalog, add_row)
+    :cross_references => {
+      add_row(["from", "from_name", "kind", "to", "to_name"])
+      for row in catalog.reference_rows() { add_row(row) }
+    }
     :books => book_rows(catalog, add_row)
     :browsing => browsing_rows(catalog, add_row)
     :lost_routes => loss_rows(catalog, add_row)
