@@ -14,15 +14,17 @@ pub type Catalog {
   pub readonly moved: Migration,
   pub readonly effects: Effects,
 }
-  // What's written is what `migrate` made of the input, so all of its claims apply.
-  claim every book in @records.books { book.is_from(@terms.thesaurus) }
-  claim identical(@moved, migrate(@terms.thesaurus, @records.books, @moved.tree.max_depth))
   claim @moved.tree.parents.size == @terms.ids.size
+  claim every tags in @moved.new_tags {
+    every tag in tags { @moved.tree.survives(tag) }
+  }
 
 pub fn Catalog.new(take terms: Terms, take records: Records, max_depth: Limit) -> Catalog {
   proved require every book in records.books { book.is_from(terms.thesaurus) }
   claim identical(result.terms, old terms) and identical(result.records, old records)
-  claim result.moved.tree.max_depth == max_depth
+
+  // The rows are made from what `migrate` returned, so all of its claims apply to them.
+  claim identical(result.moved, migrate(result.terms.thesaurus, result.records.books, max_depth))
 
   moved = migrate(terms.thesaurus, records.books, max_depth)
   effects = Effects.of(moved.tree, records.books, moved.new_tags)
@@ -77,13 +79,39 @@ fn Catalog.tree_row(self, subject: Subject) -> List<Text> {
   [@terms.ids[subject], @terms.names[subject], parent, "{@moved.tree.depths[subject]}"]
 }
 
-pub fn book_rows<E>(catalog: Catalog, add_row: fn([Text]) fails E) {
-  add_row(catalog.records.sheet.header.cells)
-  for at, row in catalog.records.sheet.rows {
-    var cells = copy row.cells
-    tags = catalog.moved.new_tags[at].map(tag => catalog.terms.ids[tag])
-    cells[catalog.records.subjects_column] = tags.join(id_separator)
-    add_row(cells)
+// Whether splitting the cell gives back just these tags' ids, in order.
+spec fn Catalog.spells(self, cell: Str, tags: [Subject]) -> Bool {
+  if tags.is_empty() { return cell.is_empty() }
+  ids = cell.parts('|')
+  ids.size == tags.size
+    and every at, tag in tags { @moved.tree.survives(tag) and ids[at] == @terms.ids[tag] }
+}
+
+// A book's row of books.csv.
+pub fn Catalog.book_row(self, at: Size) -> List<Text> {
+  // It's the row that was read, with the book's new tags as its subjects.
+  spec read_cells = @records.sheet.rows[at].cells
+  claim result.size == read_cells.size and every column, cell in result {
+    column == @records.subjects_column or cell == read_cells[column]
+  }
+
+  claim @spells(result[@records.subjects_column], @moved.new_tags[at])
+
+  var cells = copy @records.sheet.rows[at].cells
+  ids = @moved.new_tags[at].map(tag => @terms.ids[tag])
+  proof joined_ids_split(ids)
+  cells[@records.subjects_column] = ids.join(id_separator)
+  cells
+}
+
+proof fn joined_ids_split(ids: [Text]) {
+  require every id in ids { not id.has('|') }
+  claim ids.is_empty() or ids.join("|").parts('|') == ids
+  decreases ids.size
+
+  if ids.last() is some(last) {
+    joined_ids_split(ids[..ids.size - 1])
+    parts_join(ids[..ids.size - 1].join("|"), '|', last)
   }
 }
 

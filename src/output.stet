@@ -2,7 +2,7 @@
 import csv
 import file_trees
 import system
-import ./catalog { Catalog, book_rows }
+import ./catalog { Catalog }
 import ./reports { browsing_rows, loop_rows, loss_rows }
 
 // A report is opened in a spreadsheet, so its cells are escaped to keep them from running as
@@ -58,7 +58,10 @@ fn OutputFile.rows<E>(self, catalog: Catalog, add_row: fn([Text]) fails E) {
       add_row(["from", "from_name", "kind", "to", "to_name"])
       for row in catalog.reference_rows() { add_row(row) }
     }
-    :books => book_rows(catalog, add_row)
+    :books => {
+      add_row(catalog.records.sheet.header.cells)
+      for at in 0..catalog.records.books.size { add_row(catalog.book_row(at)) }
+    }
     :browsing => browsing_rows(catalog, add_row)
     :lost_routes => loss_rows(catalog, add_row)
     :loops => loop_rows(catalog, add_row)
