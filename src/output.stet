@@ -16,6 +16,8 @@ table OutputFile   | is_report: Bool {
   loops            | true
 }
 
+const tree_header: List<Text> = ["id", "name", "parent", "depth"]
+const references_header: List<Text> = ["from", "from_name", "kind", "to", "to_name"]
 const chunk_bytes = 1 << 16
 
 // It never replaces a folder that has anything in it, so it can't overwrite an input.
@@ -34,6 +36,35 @@ pub fn save(catalog: Catalog, folder: Path) {
 }
 
 fn OutputFile.write<E>(self, catalog: Catalog, add: fn([u8]) fails E) {
+  // Each file that the catalog loads gets its header and then all of its rows, unescaped.
+  claim before csv.Writer.write_row(writer, cells) {
+    done = csv.Writer.write_row.calls.size
+    match self {
+      :tree =>
+        not writer.escapes_formulas() and ([tree_header] + catalog.tree_rows()).get(done) == cells
+      :cross_references => not writer.escapes_formulas()
+        and ([references_header] + catalog.reference_rows()).get(done) == cells
+      :books => not writer.escapes_formulas()
+        and done <= catalog.records.books.size
+        and if done == 0 {
+          cells == catalog.records.sheet.header.cells
+        } else {
+          cells == catalog.book_row(done - 1)
+        }
+      else => true
+    }
+  }
+
+  claim if succeeds {
+    rows = csv.Writer.write_row.calls.size - 1
+    match self {
+      :tree => rows == catalog.tree_rows().size
+      :cross_references => rows == catalog.reference_rows().size
+      :books => rows == catalog.records.sheet.rows.size
+      else => true
+    }
+  }
+
   var sheet = if @is_report {
     csv.Writer.for_people(',', line_ending: :lf)
   } else {
@@ -51,11 +82,11 @@ fn OutputFile.write<E>(self, catalog: Catalog, add: fn([u8]) fails E) {
 fn OutputFile.rows<E>(self, catalog: Catalog, add_row: fn([Text]) fails E) {
   match self {
     :tree => {
-      add_row(["id", "name", "parent", "depth"])
+      add_row(tree_header)
       for row in catalog.tree_rows() { add_row(row) }
     }
     :cross_references => {
-      add_row(["from", "from_name", "kind", "to", "to_name"])
+      add_row(references_header)
       for row in catalog.reference_rows() { add_row(row) }
     }
     :books => {
