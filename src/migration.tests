@@ -1,49 +1,5 @@
 // Checks the rules on random catalogs, against a slow model that calls none of the real code.
-import random
-
-data OldBook { tags: List<Subject>, limit: Limit }
-data World { broader: List<List<Subject>>, books: List<OldBook>, max_depth: Limit }
-
-// Any subject may be above any other, or itself, and links and tags may repeat.
-fn World.small(seed: u64) -> World {
-  var rng = random.new(seed)
-  size = 1 + rng.below(8)
-  var world = World { broader: [], books: [], max_depth: 1 + rng.below(4) }
-  for _ in 0..size { world.broader.push(some_subjects(edit rng, size)) }
-  for _ in 0..rng.below(7) {
-    world.books.push(OldBook { tags: some_subjects(edit rng, size), limit: 1 + rng.below(4) })
-  }
-
-  world
-}
-
-// Up to 60 subjects, with a depth limit of up to 12. They're mostly in long chains, which have a
-// few shortcuts, loops and tops, and the file lists them in any order.
-fn World.large(seed: u64) -> World {
-  var rng = random.new(seed)
-  size = 9 + rng.below(52)
-  var order = List.filled_by(size, at => u32(at)), broader = List.filled(size, List<Subject>())
-  rng.shuffle(edit order)
-  (stride, link_rarity) = (1 + rng.below(6), 1 + rng.below(6))
-  for at in 0..size {
-    edit parents = broader[order[at]]
-    if at > 0 and rng.below(12) > 0 { parents.push(order[max(at - 1 - rng.below(stride), 0)]) }
-    if rng.below(link_rarity) == 0 { parents.push(order[rng.below(at + 1)]) }
-    if rng.below(2 * link_rarity) == 0 { parents.push(order[min(at + rng.below(8), size - 1)]) }
-  }
-
-  var world = World { broader, books: [], max_depth: 1 + rng.below(12) }
-  for _ in 0..rng.below(12) {
-    world.books.push(OldBook { tags: some_subjects(edit rng, size), limit: 1 + rng.below(8) })
-  }
-
-  world
-}
-
-fn some_subjects(edit rng: random.Rng, size: Int) -> List<Subject> {
-  count = rng.below(4)
-  List.filled_by(count, _ => u32(rng.below(size)))
-}
+import ./worlds { World, above, as_links }
 
 fn for_each_world(check: fn(World, Migration)) {
   small = List.filled_by(3000, seed => World.small(u64(seed)))
@@ -74,31 +30,6 @@ test "the worlds have deep folding, long loops with no way out, and full books w
   })
 
   expect deep >= 10 and looped >= 10 and full >= 10
-}
-
-fn World.subjects(self) -> List<Subject> { List.filled_by(@broader.size, at => u32(at)) }
-
-// The subjects that are at most `steps` links above one of the tags.
-fn above(links: [List<Subject>], tags: [Subject], steps: Int = Int.max_value()) -> Set<Subject> {
-  var found = Set.of(tags)
-  for _ in 0..steps {
-    before = found.keys()
-    for subject in before { found.extend(links[subject]) }
-    if found.size == before.size { break }
-  }
-
-  found
-}
-
-fn as_links(parents: [Subject?]) -> List<List<Subject>> {
-  parents.map(parent => [parent].filter_map(link => link))
-}
-
-fn World.within_reach_of(self, tops: [Subject]) -> Set<Subject> {
-  Set.of(
-    @subjects()
-      .filter(subject => above(@broader, [subject], @max_depth - 1).any(at => tops.has(at)))
-  )
 }
 
 fn World.surviving(self, parents: [Subject?]) -> Set<Subject> {
@@ -132,6 +63,17 @@ test "a subject is folded only if it's too far from every top" {
   for_each_world((world, moved) => {
     tops = world.subjects().filter(subject => moved.tree.parents[subject] is none)
     expect world.surviving(moved.tree.parents) == world.within_reach_of(tops)
+  })
+}
+
+test "a folded subject leads to one of its nearest survivors" {
+  for_each_world((world, moved) => {
+    surviving = world.surviving(moved.tree.parents)
+    for subject in world.subjects() {
+      var steps = 0
+      while not above(world.broader, [subject], steps).any(at => surviving.has(at)) { steps += 1 }
+      expect above(world.broader, [subject], steps).has(moved.tree.survivors[subject])
+    }
   })
 }
 

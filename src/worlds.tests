@@ -1,0 +1,77 @@
+// Random catalogs, and a slow model of browsing them that calls none of the real code.
+import random
+import ./thesaurus { Subject }
+import ./trees { Limit }
+
+pub data OldBook { tags: List<Subject>, limit: Limit }
+pub data World { broader: List<List<Subject>>, books: List<OldBook>, max_depth: Limit }
+
+// Any subject may be above any other, or itself, and links and tags may repeat.
+pub fn World.small(seed: u64) -> World {
+  var rng = random.new(seed)
+  size = 1 + rng.below(8)
+  var world = World { broader: [], books: [], max_depth: 1 + rng.below(4) }
+  for _ in 0..size { world.broader.push(some_subjects(edit rng, size)) }
+  for _ in 0..rng.below(7) {
+    world.books.push(OldBook { tags: some_subjects(edit rng, size), limit: 1 + rng.below(4) })
+  }
+
+  world
+}
+
+// Up to 60 subjects, with a depth limit of up to 12. They're mostly in long chains, which have a
+// few shortcuts, loops and tops, and the file lists them in any order.
+pub fn World.large(seed: u64) -> World {
+  var rng = random.new(seed)
+  size = 9 + rng.below(52)
+  var order = List.filled_by(size, at => u32(at)), broader = List.filled(size, List<Subject>())
+  rng.shuffle(edit order)
+  (stride, link_rarity) = (1 + rng.below(6), 1 + rng.below(6))
+  for at in 0..size {
+    edit parents = broader[order[at]]
+    if at > 0 and rng.below(12) > 0 { parents.push(order[max(at - 1 - rng.below(stride), 0)]) }
+    if rng.below(link_rarity) == 0 { parents.push(order[rng.below(at + 1)]) }
+    if rng.below(2 * link_rarity) == 0 { parents.push(order[min(at + rng.below(8), size - 1)]) }
+  }
+
+  var world = World { broader, books: [], max_depth: 1 + rng.below(12) }
+  for _ in 0..rng.below(12) {
+    world.books.push(OldBook { tags: some_subjects(edit rng, size), limit: 1 + rng.below(8) })
+  }
+
+  world
+}
+
+fn some_subjects(edit rng: random.Rng, size: Int) -> List<Subject> {
+  count = rng.below(4)
+  List.filled_by(count, _ => u32(rng.below(size)))
+}
+
+pub fn World.subjects(self) -> List<Subject> { List.filled_by(@broader.size, at => u32(at)) }
+
+// The subjects that are at most `steps` links above one of the tags.
+pub fn above(
+  links: [List<Subject>],
+  tags: [Subject],
+  steps: Int = Int.max_value(),
+) -> Set<Subject> {
+  var found = Set.of(tags)
+  for _ in 0..steps {
+    before = found.keys()
+    for subject in before { found.extend(links[subject]) }
+    if found.size == before.size { break }
+  }
+
+  found
+}
+
+pub fn as_links(parents: [Subject?]) -> List<List<Subject>> {
+  parents.map(parent => [parent].filter_map(link => link))
+}
+
+pub fn World.within_reach_of(self, tops: [Subject]) -> Set<Subject> {
+  Set.of(
+    @subjects()
+      .filter(subject => above(@broader, [subject], @max_depth - 1).any(at => tops.has(at)))
+  )
+}
