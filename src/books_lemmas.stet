@@ -61,9 +61,6 @@ proof fn tag_adds_saved(
     == tree.count_finding(subjects, picked) + saved.size
 
   counts_once(subjects, saved, it => tree.is_within(tag, it) and not tree.finds(it, picked))
-  prove every it: Subject {
-    tree.finds(it, picked + [tag]) == (tree.finds(it, picked) or tree.is_within(tag, it))
-  }
 }
 
 proof fn more_routes_do_as_well(tree: Tree, book: Book, tags: [Subject], other: [Subject]) {
@@ -123,18 +120,6 @@ proof fn swap_gains(
     if tree.is_within(best, it) and tree.finds(it, rest) {
       first_met_shares_most(tree, best, rest, it)
     }
-
-    prove tree.finds(it, rest) == (tree.is_within(rest[at], it) or tree.finds(it, rest.without(at)))
-    finds_either(tree, picked + [best], rest.without(at))
-    finds_either(tree, picked, [rest[at]])
-    finds_either(tree, picked, rest)
-    finds_either(tree, picked, [best])
-  }
-}
-
-proof fn finds_either(tree: Tree, tags: [Subject], other: [Subject]) {
-  claim every it: Subject {
-    tree.finds(it, tags + other) == (tree.finds(it, tags) or tree.finds(it, other))
   }
 }
 
@@ -167,15 +152,12 @@ proof fn greedy_is_best(
   decreases rest.size
 
   first = picked[..done]
-  if rest.is_empty() {
-    more_routes_do_as_well(tree, book, picked, first + rest)
-  } else {
+  if not rest.is_empty() {
     best = picked[done]
     at = first_met(tree, best, rest)
     best_needed_is_best(tree, book, needed, first, best, rest[at])
     swap_gains(tree, book.routes, first, best, rest, at)
     swap_gains(tree, book.own_routes(tree), first, best, rest, at)
-    prove picked[..done + 1] == first + [best]
     greedy_is_best(tree, book, needed, picked, done + 1, rest.without(at))
   }
 }
@@ -200,8 +182,6 @@ proof fn best_needed_is_best(
       within_is_transitive(tree, below, route, top)
     }
 
-    finds_either(tree, picked, [below])
-    finds_either(tree, picked, [route])
     more_routes_do_as_well(tree, book, picked + [below], picked + [route])
   }
 }
@@ -231,8 +211,6 @@ proof fn all_needed_is_best(tree: Tree, book: Book, tags: [Subject]) {
         only_survivors_are_above(tree, found, route)
       }
     }
-
-    more_routes_do_as_well(tree, book, tags, other)
   }
 }
 

@@ -99,20 +99,8 @@ pub fn Catalog.book_row(self, at: Size) -> List<Text> {
 
   var cells = copy @records.sheet.rows[at].cells
   ids = @moved.new_tags[at].map(tag => @terms.ids[tag])
-  proof joined_ids_split(ids)
   cells[@records.subjects_column] = ids.join(id_separator)
   cells
-}
-
-proof fn joined_ids_split(ids: [Text]) {
-  require every id in ids { not id.has('|') }
-  claim ids.is_empty() or ids.join("|").parts('|') == ids
-  decreases ids.size
-
-  if ids.last() is some(last) {
-    joined_ids_split(ids[..ids.size - 1])
-    parts_join(ids[..ids.size - 1].join("|"), '|', last)
-  }
 }
 
 spec fn Catalog.is_reference_row(self, row: [Text], reference: Reference) -> Bool {

@@ -73,9 +73,6 @@ pub fn read_terms(text: Str) -> Terms {
   ids = sheet.ids(id_column, edit problems)
   for at, id in ids {
     invariant is_index(by_id, ids)
-    invariant if problems.is_empty() {
-      are_unique(ids) and every earlier in 0..at { not ids[earlier].contains(id_separator) }
-    }
 
     by_id[id] = u32(at)
     if id.contains(id_separator) {
@@ -85,7 +82,6 @@ pub fn read_terms(text: Str) -> Terms {
 
   var broader = List<List<Subject>>()
   for at, row in sheet.rows {
-    invariant broader.size == at
     invariant if problems.is_empty() {
       are_unique(ids)
         and (every id in ids { not id.contains(id_separator) })

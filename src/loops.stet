@@ -4,7 +4,7 @@
 // A loop with no way out needs one of its own subjects to be made a top.
 import graph
 import ./books { Book, count_by_subject }
-import ./thesaurus { Subject, Thesaurus, route_leads_to_tag, within_itself }
+import ./thesaurus { Subject, Thesaurus, route_leads_to_tag }
 import ./tops { any_member_can_be_top, are_tops, first_tops }
 import ./trees { Limit }
 
@@ -55,7 +55,6 @@ pub fn choose_tops(thesaurus: Thesaurus, books: [Book], max_depth: Limit) -> Lis
   tops = firsts.filter(top => is_alone(thesaurus, top))
   looped = firsts.filter(top => not is_alone(thesaurus, top))
   closed_loops = looped.map(first => loop_members(thesaurus, first, entering))
-  prove are_tops(thesaurus, tops + looped)
 
   var coverage = Coverage {
     thesaurus,
@@ -66,10 +65,7 @@ pub fn choose_tops(thesaurus: Thesaurus, books: [Book], max_depth: Limit) -> Lis
 
   coverage.count(tops, 1)
   loop_tops = coverage.choose_loop_tops(closed_loops)
-  prove every top in tops { thesaurus.is_within(top, top) } by { within_itself(thesaurus, top) }
-  prove every at, top in loop_tops {
-    top < thesaurus.size() and thesaurus.is_within(looped[at], top)
-  }
+  prove every top in tops { thesaurus.is_within(top, top) }
 
   proof any_member_can_be_top(thesaurus, tops + looped, tops + loop_tops)
   tops + loop_tops

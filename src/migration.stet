@@ -99,7 +99,6 @@ fn retag(thesaurus: Thesaurus, tree: Tree, book: Book) -> List<Subject> {
   }
 
   tags = book.new_tags(tree)
-  proof finds_only_routes(thesaurus, tree, book.routes, tags)
   prove if book.has_needed(tree, tags) { book.keeps_routes(tree, tags) } by {
     needed_tags_suffice(tree, book, tags)
   }

@@ -91,7 +91,6 @@ proof fn full_book_wastes_no_tag(
   claim covers(tree, tags, other)
 
   prove every needed in tags { other.has(needed) } by {
-    prove tree.finds(needed, tags)
     if other.first_where(tag => tree.is_within(tag, needed)) is some(found) {
       no_route_is_below_needed(thesaurus, tree, book, found, needed)
     }

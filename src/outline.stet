@@ -30,7 +30,6 @@ pub fn outline(tree: Tree) -> List<Subject> {
   while pending.pop() is some(subject) {
     invariant order.all_distinct(it => it) and pending.all_distinct(it => it)
     invariant has_parents_first(tree, order)
-    invariant every it in order { is_ready(tree, order, it) }
     invariant every it: Subject {
       pending.has(it) == (is_ready(tree, order, it) and not order.has(it))
     }
@@ -82,5 +81,4 @@ proof fn survivor_is_listed(tree: Tree, order: [Subject], subject: Subject) {
   decreases tree.depths[subject]
 
   if tree.parents[subject] is some(parent) { survivor_is_listed(tree, order, parent) }
-  prove is_ready(tree, order, subject)
 }

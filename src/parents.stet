@@ -135,6 +135,7 @@ fn Search.better_parent(self, subject: Subject) -> Subject? {
   var best: Subject? = none, least = Harm {}
   for at in affected { least.add(@needs[at], @books[at].tag_limit) }
   for parent in @thesaurus.broader[subject] {
+    // Only a parent that passed `fits_under` is ever taken, however little harm another would do.
     invariant if best is some(to) { @can_move(subject, to) }
 
     if @parents[subject] == parent or not @fits_under(subject, parent) { continue }

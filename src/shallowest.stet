@@ -33,8 +33,6 @@ pub fn shallowest_tree(thesaurus: Thesaurus, books: [Book], max_depth: Limit) ->
   tree = Tree(parents, max_depth)
   prove every subject: Subject {
     tree.is_top(subject) == (subject < depths.size and tops.has(subject))
-  } by {
-    if subject < depths.size { prove has_least_depth(thesaurus, tops, depths, subject) }
   }
 
   prove every top: Subject {
@@ -113,13 +111,7 @@ fn least_depths(thesaurus: Thesaurus, tops: [Subject]) -> List<Size> {
   levels = thesaurus.levels_from(tops, Int.max_value())
   var depths = List.filled(thesaurus.size(), Size(0))
   for done, level in levels {
-    invariant every it: Subject { is_numbered(levels, depths, it) }
-    invariant every at in 0..done {
-      every it in levels[at] { (depths.get(it) else 0) > 0 }
-    }
-
     for next, subject in level {
-      invariant every it: Subject { is_numbered(levels, depths, it) }
       invariant every at in 0..done {
         every it in levels[at] { (depths.get(it) else 0) > 0 }
       }

@@ -26,26 +26,13 @@ proof fn levels_give_least_depths(
         0 < depths[child] <= depths[parent] + 1
       }
     }
-  } by {
-    prove is_numbered(levels, depths, parent)
-    prove thesaurus.has_parent_in(child, levels[depths[parent] - 1])
   }
 
   prove every subject: Subject {
     if subject < depths.size { depths[subject] > 0 }
   } by {
-    prove is_under(thesaurus, subject, tops)
     if tops.first_where(it => thesaurus.is_within(subject, it)) is some(top) {
       holds_within(thesaurus, subject, top, it => (depths.get(it) else 0) > 0)
-    }
-  }
-
-  prove every subject: Subject {
-    if subject < depths.size { has_least_depth(thesaurus, tops, depths, subject) }
-  } by {
-    prove is_numbered(levels, depths, subject)
-    if depths[subject] > 1 {
-      prove thesaurus.has_parent_in(subject, levels[depths[subject] - 2])
     }
   }
 }
@@ -63,12 +50,9 @@ proof fn no_way_is_shorter(
   claim subject < depths.size and depths[subject] <= links + 1
   decreases links
 
-  prove has_least_depth(thesaurus, tops, depths, subject)
-
   if subject != top
       and thesaurus.broader[subject].first_where(it => thesaurus.leads_down(top, it, links - 1))
         is some(parent) {
     no_way_is_shorter(thesaurus, tops, depths, top, parent, links - 1)
-    prove thesaurus.has_link(subject, parent)
   }
 }

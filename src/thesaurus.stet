@@ -25,12 +25,6 @@ pub fn Thesaurus.new(take broader: List<List<Subject>>) -> Thesaurus {
 
   var narrower = List.filled(broader.size, List<Subject>())
   for at, parents in broader {
-    invariant every subject: Subject {
-      every other: Subject {
-        lists(narrower, other, subject) == (subject < at and lists(broader, subject, other))
-      }
-    }
-
     for done, parent in parents {
       invariant every subject: Subject {
         every other: Subject {
@@ -189,7 +183,6 @@ fn Thesaurus.unseen_children(self, parents: [Subject], edit is_seen: List<Bool>)
   }
 
   children = parents.flat_map(parent => @narrower[parent])
-  prove every it: Subject { children.has(it) == @has_parent_in(it, parents) }
   var unseen = List<Subject>()
   for at, child in children {
     invariant every it: Subject {

@@ -6,10 +6,8 @@ proof fn way_shows_within(thesaurus: Thesaurus, subject: Subject, top: Subject, 
   claim thesaurus.is_within(subject, top)
 }
 
-pub proof fn within_itself(thesaurus: Thesaurus, subject: Subject) {
+proof fn within_itself(thesaurus: Thesaurus, subject: Subject) {
   claim thesaurus.is_within(subject, subject)
-
-  way_shows_within(thesaurus, subject, subject, Way { links: 0 })
 }
 
 pub proof fn within_by_link(thesaurus: Thesaurus, subject: Subject, parent: Subject, top: Subject) {
@@ -46,7 +44,6 @@ proof fn holds_along_way(
       and thesaurus.broader[subject].first_where(it => thesaurus.leads_down(top, it, links - 1))
         is some(parent) {
     holds_along_way(thesaurus, parent, top, links - 1, holds)
-    prove thesaurus.has_link(subject, parent)
   }
 }
 

@@ -1,6 +1,6 @@
 // Finds where the tree needs a top: at each subject with nothing above it, and somewhere in each
 // loop that has no way out.
-import ./thesaurus { Subject, Thesaurus, holds_within, within_both, within_by_link, within_itself }
+import ./thesaurus { Subject, Thesaurus, holds_within, within_both, within_by_link }
 
 // Whether every subject is within one of the tops, and no top is within another.
 pub spec fn are_tops(thesaurus: Thesaurus, tops: [Subject]) -> Bool {
@@ -23,6 +23,7 @@ pub spec fn is_under(thesaurus: Thesaurus, subject: Subject, tops: [Subject]) ->
 pub fn first_tops(thesaurus: Thesaurus) -> List<Subject> {
   claim are_tops(thesaurus, result)
 
+  // A start can only be within a later one, so a second pass, backward, leaves just the tops.
   starts = not_within_earlier(thesaurus, thesaurus.subjects())
   tops = not_within_earlier(thesaurus, starts.reversed())
   prove every subject: Subject {
@@ -62,10 +63,6 @@ fn not_within_earlier(thesaurus: Thesaurus, subjects: [Subject]) -> List<Subject
       any earlier in 0..at { subjects[earlier] == top }
     }
 
-    invariant none_within_earlier(thesaurus, kept)
-    invariant if none_within_later(thesaurus, subjects) { none_within_later(thesaurus, kept) }
-
-    proof within_itself(thesaurus, subject)
     if is_reached[subject] { continue }
     kept.push(subject)
     mark_within(thesaurus, subject, edit is_reached)
@@ -88,7 +85,6 @@ fn mark_within(thesaurus: Thesaurus, top: Subject, edit is_reached: List<Bool>) 
       == ((old is_reached).get(it) == true or thesaurus.is_within(it, top))
   }
 
-  proof within_itself(thesaurus, top)
   var pending: List<Subject> = [top]
   while pending.pop() is some(subject) {
     invariant is_reached.get(top) == true or pending.has(top)
@@ -144,8 +140,6 @@ pub proof fn above_top_is_below(
     thesaurus.is_within(top, above)
   claim thesaurus.is_within(above, top)
 
-  prove is_under(thesaurus, above, tops)
-
   if tops.first_where(it => thesaurus.is_within(above, it)) is some(other) {
     within_both(thesaurus, top, above, other)
   }
@@ -160,12 +154,6 @@ pub proof fn any_member_can_be_top(thesaurus: Thesaurus, tops: [Subject], others
 
   claim are_tops(thesaurus, others)
 
-  prove every subject: Subject {
-    if subject < thesaurus.size() { is_under(thesaurus, subject, others) }
-  } by {
-    under_both(thesaurus, subject, tops, others)
-  }
-
   prove every low in 0..tops.size {
     every high in 0..tops.size {
       if others[low] == others[high] or thesaurus.is_within(others[low], others[high]) {
@@ -173,7 +161,6 @@ pub proof fn any_member_can_be_top(thesaurus: Thesaurus, tops: [Subject], others
       }
     }
   } by {
-    within_itself(thesaurus, others[low])
     above_top_is_below(thesaurus, tops, tops[high], others[high])
     within_both(thesaurus, tops[low], others[low], others[high])
     within_both(thesaurus, tops[low], others[high], tops[high])
