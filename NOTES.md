@@ -20,8 +20,11 @@ A book has a *route* from a subject if browsing that subject, with all that's be
 2. The tree has no loops, gives a subject at most one parent, and is no deeper than the depth limit.
 3. No book appears under a subject that it couldn't be reached from before.
 4. No book has more tags than its limit.
-5. A book loses a route from a surviving subject only if no tags within its limit could keep them all.
+5. A book loses a route from a surviving subject only if no tags within its limit could keep them all,
+   and then none could keep that route as well as those it has.
 6. A subject is folded away only if every way down to it from a top subject is over the depth limit.
+7. A subject is a top only if it had nothing above it, or is the one top of a loop with no way out.
+8. tree.csv, cross_references.csv and books.csv have just that tree and those tags, and every record.
 
 ## Other rules
 - A book's own subjects keep their order and come before its added tags. A repeated tag counts once.

@@ -60,17 +60,46 @@ option or a file that can't be read as text, and with 3 if the results can't be 
    subjects as it can, and then keeps as many routes as it can.
 
 ## What's proved
-These hold for the tree and the tags that are worked out, for every thesaurus and set of books:
+These hold for every thesaurus and set of books. None relies on the program's checking its answer.
+
+**The tree**
+- It has no loops, and each parent was one of that subject's old parents.
 - Every old subject leads to exactly one surviving subject, which is within the depth limit.
+- A subject is a top only if it had nothing above it, or is the one top of a loop with no way out.
+- A subject is folded only if every way down to it from the chosen tops is over the depth limit.
+
+**The books.** Here, "other tags" are any that fit the book's limit in the chosen tree, and put it
+under no new subject.
 - No book appears under a subject that it couldn't be reached from before.
-- No book has more tags than its limit, or a tag for a folded subject.
-- A book keeps every route from a surviving subject, unless no tags within its limit could do that
-  in the chosen tree without putting it under a new subject.
+- No book has more tags than its limit, a repeated tag, or a tag for a folded subject.
+- A book keeps every route from a surviving subject, if any other tags could.
+- If none could, no other tags would keep all that it keeps and more. Nor would they keep it under
+  more of its own subjects, or under as many of those and more subjects in all.
+- A tag is added only where no other could keep that route, and a book gives up one of its own
+  subjects' tags only when it's at its limit.
 
-**Checked on every run,** before anything is written: the tree has no loops, and each parent was one
-of that subject's old parents. The proofs rest on these two checks. That they always pass is tested.
+**The rows**
+- In input that's accepted, subjects' ids are unique, and each subject's parents and each book's
+  tags are just those whose ids were found in its row.
+- tree.csv has one row for each survivor and no others, with its name, parent and depth. A parent's
+  row comes before its children's.
+- Every old id is in tree.csv or has one `see` row, and never both. The `see` and `see also` rows are
+  just those described above, and each leads to an id that's in tree.csv.
+- books.csv has every record, in order, with only its subjects changed. Splitting that cell at `|`
+  gives just the ids of the book's new tags.
 
-**Only tested:** that a subject is folded only when the depth limit forces it, and that the choices
-of tops, of parents and of tags for a full book are as good as described above. Those are compared
-with a slow model on thousands of small catalogs. Reading and writing the files, the
-cross-references, the reports, and saving through a crash or a failing disk are only tested too.
+The proofs start at the rows that the CSV reader returns, and stop at the rows that the CSV writer
+is given for those three files. They say what a run does if it finishes, and not that it will.
+
+## What's only tested
+- That each loop's top and each subject's parent are as good as described above, and how ties break.
+- That valid input is accepted, and that a run ends without a panic.
+- Reading the options and the CSV, finding the columns, splitting a cell into ids, and reading a
+  book's tag limit.
+- The headers, the outline order of tree.csv, turning rows into files, and saving through a crash or
+  a failing disk.
+- The three reports and the summary.
+
+The choices are compared with a slow model on 3,500 random catalogs, of up to 60 subjects and a depth
+limit of up to 12. The rules are also checked from the saved files alone, on random catalogs with
+awkward ids, and on one with 30,000 subjects and 100,000 books.
