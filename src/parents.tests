@@ -47,3 +47,14 @@ test "a better parent isn't taken if it would push a subject over the depth limi
   expect parents_of([[], [0], [0, 1], [2]], [[2]], max_depth: 4)[2] == 1
   expect parents_of([[], [0], [0, 1], [2]], [[2]], max_depth: 3)[2] == 0
 }
+
+test "a book that's over its limit either way gets the parent that costs it fewer routes" {
+  // Under 0, the book would lose 1, 2 and 3. Under 3, it only loses 0.
+  expect parents_of([[], [], [1], [2], [0, 3]], [[4]], tag_limit: 1)[4] == 3
+}
+
+test "a route isn't lost when another parent would keep it for nothing" {
+  // The book's tags are 7, and 3 or what's below it. So it keeps 4 if that's under 3.
+  broader: List<List<Subject>> = [[], [], [1], [2], [0, 3], [], [5], [6, 4]]
+  expect parents_of(broader, [[7]], max_depth: 4, tag_limit: 2)[4] == 3
+}
