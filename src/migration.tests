@@ -174,3 +174,33 @@ test "no change of one parent would be better for the books" {
     }
   })
 }
+
+// For each book, what the best tags in this tree would be worth.
+fn World.worths(self, parents: [Subject?], survivors: [Subject]) -> List<Int> {
+  surviving = @surviving(parents)
+  @books.map(book => {
+    own = book.tags.map(tag => survivors[tag])
+    worth = @subjects().map(subject => if own.has(subject) { 1 + parents.size } else { 1 })
+    possible = above(@broader, book.tags).intersection(surviving).keys()
+    best_worths(parents, possible, worth, none, book.limit)[book.limit]
+  })
+}
+
+// Whether the changed tree folds the same subjects, and is better for a book and worse for none.
+fn World.is_plainly_better(self, changed: [Subject?], tree: Tree) -> Bool {
+  if @surviving(changed) != @surviving(tree.parents) { return false }
+  (before, after) = (@worths(tree.parents, tree.survivors), @worths(changed, tree.survivors))
+  after != before and every at, worth in after { worth >= before[at] }
+}
+
+test "no change of one parent would save a book a route at no cost to the others" {
+  for_each_world((world, moved) => {
+    for subject in world.surviving(moved.tree.parents) {
+      for parent in world.broader[subject].filter(it => moved.tree.parents[subject] != it) {
+        var changed = copy moved.tree.parents
+        changed[subject] = parent
+        expect not world.is_plainly_better(changed, moved.tree)
+      }
+    }
+  })
+}
