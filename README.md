@@ -20,7 +20,7 @@ Routes: 30 before, 26 after
 ```
 
 A book has a *route* from a subject if browsing that subject, with all that's below it, finds the
-book. A top subject has depth 1. A million books under 100,000 subjects take about 35 s and 600 MB.
+book. A top subject has depth 1. A million books under 100,000 subjects take about 2 min and 600 MB.
 
 ## Input
 Both files are UTF-8 CSV with a header row, and have `|` between the ids in a cell.
@@ -53,8 +53,9 @@ option or a file that can't be read as text, and with 3 if the results can't be 
    a top: whichever of its subjects would have the fewest routes folded away.
 2. **Folding.** A subject is folded only if its shortest way down from a top is too long.
 3. **Parents.** Subjects move between their old parents, without folding any more, until no one move
-   is better for the books. What counts first is how many books would lose routes, then by how many
-   tags they'd be over their limits, then how many books need added tags, and then how many tags.
+   is better for the books. What counts first is how many books would lose routes, then how many of
+   their own subjects they'd lose, and how many routes in all. After that it's how many books need
+   added tags, and then how many tags.
 4. **Tags.** A book gets the fewest added tags that keep all its routes. To make room, it gives up an
    old tag that a narrower one implies. If they still don't fit, it stays under as many of its own
    subjects as it can, and then keeps as many routes as it can.

@@ -145,17 +145,21 @@ fn best_worths(
   best
 }
 
-// Books over their limits, tags over them, books that need more tags, and tags to add.
+// Books that lose routes, own subjects lost, routes lost, books that need more tags, and tags to
+// add.
 fn World.harm(self, parents: [Subject?], survivors: [Subject]) -> List<Int> {
-  var over = List<Int>(), added = List<Int>()
-  for book in @books {
+  var own_lost = 0, lost = List<Int>(), added = List<Int>()
+  worths = @worths(parents, survivors)
+  for at, book in @books {
+    own = Set.of(book.tags.map(tag => survivors[tag]))
     routes = above(@broader, book.tags).intersection(@surviving(parents)).keys()
     needed = routes.filter(route => not routes.any(other => parents[other] == route))
-    over.push(max(needed.size - book.limit, 0))
-    added.push(needed.count(route => not book.tags.any(tag => survivors[tag] == route)))
+    own_lost += own.size - worths[at] / own_worth
+    lost.push(routes.size - worths[at] % own_worth)
+    added.push(needed.count(route => not own.has(route)))
   }
 
-  [over.count(n => n > 0), over.sum(), added.count(n => n > 0), added.sum()]
+  [lost.count(n => n > 0), own_lost, lost.sum(), added.count(n => n > 0), added.sum()]
 }
 
 test "no change of one parent would be better for the books" {
@@ -175,12 +179,14 @@ test "no change of one parent would be better for the books" {
   })
 }
 
+const own_worth = 1000  // This is more than any world has subjects.
+
 // For each book, what the best tags in this tree would be worth.
 fn World.worths(self, parents: [Subject?], survivors: [Subject]) -> List<Int> {
   surviving = @surviving(parents)
   @books.map(book => {
     own = book.tags.map(tag => survivors[tag])
-    worth = @subjects().map(subject => if own.has(subject) { 1 + parents.size } else { 1 })
+    worth = @subjects().map(subject => if own.has(subject) { 1 + own_worth } else { 1 })
     possible = above(@broader, book.tags).intersection(surviving).keys()
     best_worths(parents, possible, worth, none, book.limit)[book.limit]
   })

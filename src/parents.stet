@@ -2,6 +2,7 @@
 part parents_lemmas
 
 import ./books { Book }
+import ./harms { Gauge, Harm }
 import ./shallowest { shallowest_tree }
 import ./thesaurus { Subject, Thesaurus }
 import ./trees { Limit, Tree, all_reach_top, depth_is_exact, reaches_top, size_suffices }
@@ -13,8 +14,9 @@ pub fn choose_tree(thesaurus: Thesaurus, books: [Book], max_depth: Limit) -> Tre
   claim result.has_only_forced_tops(thesaurus) and result.folds_only_if_forced(thesaurus)
 
   start = shallowest_tree(thesaurus, books, max_depth)
-  var search = Search(thesaurus, books, start)
-  while search.improve_each() {}
+  var gauge = Gauge(start.survivors)
+  var search = Search(thesaurus, books, start, edit gauge)
+  while search.improve_each(edit gauge) {}
 
   parents = thesaurus.subjects().map(subject => search.parents[subject] else start.parents[subject])
   proof whole_has_no_loop(thesaurus, start, search.parents, parents)
@@ -23,35 +25,12 @@ pub fn choose_tree(thesaurus: Thesaurus, books: [Book], max_depth: Limit) -> Tre
   tree
 }
 
-// How many tags a book needs to keep its routes, and how many of those it doesn't have yet.
-data Need { tags: Int, added: Int }
-
-// How a tree affects the books. The fields are compared in this order, and less is better.
-data Harm {
-  books_over_limit: Int = 0,
-  tags_over_limit: Int = 0,
-  books_added_to: Int = 0,
-  tags_added: Int = 0,
-}
-
-Harm is Ordered
-
-fn Harm.add(edit self, need: Need, tag_limit: Limit) {
-  if need.tags > tag_limit {
-    @books_over_limit += 1
-    @tags_over_limit += need.tags - tag_limit
-  }
-
-  if need.added > 0 { @books_added_to += 1 }
-  @tags_added += need.added
-}
-
 type Search {
   thesaurus: read Thesaurus,
   books: [Book],
   start: read Tree,              // No move changes which subjects are folded, or into what.
   parents: List<Subject?>,       // A folded subject has none here.
-  needs: List<Need>,             // These are by book.
+  harms: List<Harm>,             // These are by book.
   books_under: List<List<u32>>,  // This is only filled in for the subjects that have a choice.
 }
   claim rearranges(@thesaurus, @start, @parents)
@@ -77,7 +56,7 @@ spec fn rearranges(thesaurus: Thesaurus, start: Tree, parents: [Subject?]) -> Bo
     }
 }
 
-fn Search.new(thesaurus: Thesaurus, books: [Book], start: Tree) -> Search {
+fn Search.new(thesaurus: Thesaurus, books: [Book], start: Tree, edit gauge: Gauge) -> Search {
   proved require start.follows(thesaurus)
   claim identical(result.thesaurus, thesaurus) and identical(result.start, start)
 
@@ -94,26 +73,28 @@ fn Search.new(thesaurus: Thesaurus, books: [Book], start: Tree) -> Search {
       and thesaurus.broader[subject].count(parent => start.survives(parent)) > 1
   })
 
-  var needs = List<Need>(), books_under = List.filled(thesaurus.size(), List<u32>())
+  var harms = List<Harm>(), books_under = List.filled(thesaurus.size(), List<u32>())
   for at, book in books {
-    (needed, own) = (book.needed_tags(start), book.own_subjects(start))
-    needs.push(Need { tags: needed.size, added: needed.count(tag => not own.has(tag)) })
+    harms.push(gauge.harm(book, it => parents[it]))
     for subject in book.routes {
       if has_choice[subject] { books_under[subject].push(u32(at)) }
     }
   }
 
-  Search { thesaurus, books, start, parents, needs, books_under }
+  Search { thesaurus, books, start, parents, harms, books_under }
 }
 
 // Returns whether any subject moved. Each move lessens the harm, so the moves come to an end.
-fn Search.improve_each(edit self) -> Bool {
+fn Search.improve_each(edit self, edit gauge: Gauge) -> Bool {
   claim identical(@thesaurus, old @thesaurus) and identical(@start, old @start)
 
   var has_moved = false
   for subject in @thesaurus.subjects() {
-    if @better_parent(subject) is some(parent) {
-      for at in @books_under[subject] { @needs[at] = @need_after_move(at, subject, parent) }
+    if @better_parent(subject, edit gauge) is some(parent) {
+      for at in @books_under[subject] {
+        @harms[at] = @harm_after_move(at, subject, parent, edit gauge)
+      }
+
       @parents[subject] = parent
       has_moved = true
     }
@@ -126,23 +107,21 @@ spec fn Search.can_move(self, subject: Subject, parent: Subject) -> Bool {
   subject < @parents.size and rearranges(@thesaurus, @start, @parents.with_item_at(subject, parent))
 }
 
-fn Search.better_parent(self, subject: Subject) -> Subject? {
+fn Search.better_parent(self, subject: Subject, edit gauge: Gauge) -> Subject? {
   claim if result is some(parent) { @can_move(subject, parent) }
 
   affected = @books_under[subject]
   if affected.is_empty() { return none }
 
   var best: Subject? = none, least = Harm {}
-  for at in affected { least.add(@needs[at], @books[at].tag_limit) }
+  for at in affected { least.add(@harms[at]) }
   for parent in @thesaurus.broader[subject] {
     // Only a parent that passed `fits_under` is ever taken, however little harm another would do.
     invariant if best is some(to) { @can_move(subject, to) }
 
     if @parents[subject] == parent or not @fits_under(subject, parent) { continue }
     var harm = Harm {}
-    for at in affected {
-      harm.add(@need_after_move(at, subject, parent), @books[at].tag_limit)
-    }
+    for at in affected { harm.add(@harm_after_move(at, subject, parent, edit gauge)) }
 
     if harm < least { (best, least) = (parent, harm) }
   }
@@ -213,17 +192,6 @@ spec fn is_child(parents: [Subject?], child: Subject, subjects: [Subject]) -> Bo
   child < parents.size and parents[child] is some(parent) and subjects.has(parent)
 }
 
-// A move only changes whether the old parent and the new one need tags. Each needs one when it
-// doesn't have the subject, unless it has another of the book's routes directly below it.
-fn Search.need_after_move(self, at: u32, subject: Subject, to: Subject) -> Need {
-  from = @parents[subject] else panic("a top never moves")
-  book = @books[at]
-  var need = @needs[at]
-  for (parent, change) in [(from, 1), (to, -1)] {
-    if book.routes.any(route => route != subject and @parents[route] == parent) { continue }
-    need.tags += change
-    if not book.tags.any(tag => @start.survivors[tag] == parent) { need.added += change }
-  }
-
-  need
+fn Search.harm_after_move(self, at: u32, subject: Subject, to: Subject, edit gauge: Gauge) -> Harm {
+  gauge.harm(@books[at], it => if it == subject { to } else { @parents[it] })
 }
