@@ -58,3 +58,8 @@ test "a route isn't lost when another parent would keep it for nothing" {
   broader: List<List<Subject>> = [[], [], [1], [2], [0, 3], [], [5], [6, 4]]
   expect parents_of(broader, [[7]], max_depth: 4, tag_limit: 2)[4] == 3
 }
+
+test "two shortcuts that cross don't split a chain" {
+  // It's 0, 1, 2, 3 from the top down, and 2 and 3 also list their grandparents.
+  expect parents_of([[], [0], [1, 0], [1, 2]], [[3]], tag_limit: each(1, 9)) == [none, 0, 1, 2]
+}
