@@ -4,13 +4,12 @@ import ./worlds { World, above, as_links }
 fn for_each_world(check: fn(World, Migration)) {
   small = List.filled_by(3000, seed => World.small(u64(seed)))
   large = List.filled_by(500, seed => World.large(u64(seed)))
-  for world in small + large {
-    web = Thesaurus(world.broader)
-    check(
-      world,
-      migrate(web, world.books.map(book => Book(web, book.tags, book.limit)), world.max_depth),
-    )
-  }
+  for world in small + large { check(world, world.migrated()) }
+}
+
+fn World.migrated(self) -> Migration {
+  web = Thesaurus(@broader)
+  migrate(web, @books.map(book => Book(web, book.tags, book.limit)), @max_depth)
 }
 
 test "the worlds have deep folding, long loops with no way out, and full books with many tags" {
@@ -209,4 +208,15 @@ test "no change of one parent would save a book a route at no cost to the others
       }
     }
   })
+}
+
+test "a tree with redundant links to higher subjects costs no book a route or a tag" {
+  for seed in 0..500 {
+    world = World.tree_with_shortcuts(u64(seed))
+    moved = world.migrated()
+    for at, book in world.books {
+      expect moved.new_tags[at] == Set.of(book.tags).keys()
+      expect above(as_links(moved.tree.parents), book.tags) == above(world.broader, book.tags)
+    }
+  }
 }

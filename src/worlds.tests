@@ -42,6 +42,31 @@ pub fn World.large(seed: u64) -> World {
   world
 }
 
+// A strict tree whose subjects also list some of those further above them. Both limits are as
+// tight as they can be without forcing any change.
+pub fn World.tree_with_shortcuts(seed: u64) -> World {
+  var rng = random.new(seed)
+  size = 1 + rng.below(30)
+  var order = List.filled_by(size, at => u32(at))
+  rng.shuffle(edit order)
+  var world = World { broader: List.filled(size, List<Subject>()), books: [], max_depth: 1 }
+  for at in 1..size {
+    parent = order[max(at - 1 - rng.below(4), 0)]
+    higher = above(world.broader, [parent]).keys()
+    var listed = higher.filter(it => it == parent or rng.below(3) == 0)
+    rng.shuffle(edit listed)
+    world.broader[order[at]] = listed
+    world.max_depth = max(world.max_depth, higher.size + 1)
+  }
+
+  for _ in 0..rng.below(7) {
+    tags = some_subjects(edit rng, size)
+    world.books.push(OldBook { tags, limit: max(Set.of(tags).size, 1) })
+  }
+
+  world
+}
+
 fn some_subjects(edit rng: random.Rng, size: Int) -> List<Subject> {
   count = rng.below(4)
   List.filled_by(count, _ => u32(rng.below(size)))
