@@ -33,7 +33,8 @@ A book has a *route* from a subject if browsing that subject, with all that's be
 - Between a loop's tops that would fold equally little, the one where the most books come into the
   loop wins, and then the first in the file. A subject whose only broader subject is itself is a top.
 - A subject starts under its shallowest parent: of several, the one with the most books, and then the
-  first listed. It stays there unless another parent is strictly better for the books.
+  first listed. It stays there unless another parent is better for its books, or is as good and is
+  below the one that it has. A subject with no books never moves.
 - A folded subject stays under that first parent too, so it leads to one of its nearest survivors.
 - Ids are compared exactly, once the spaces around them are trimmed. Column names ignore case.
 - Empty entries in a list of ids are skipped. A book may have no subjects, and a file may have no rows.

@@ -84,7 +84,8 @@ fn Search.new(thesaurus: Thesaurus, books: [Book], start: Tree, edit gauge: Gaug
   Search { thesaurus, books, start, parents, harms, books_under }
 }
 
-// Returns whether any subject moved. Each move lessens the harm, so the moves come to an end.
+// Returns whether any subject moved. Each move lessens the harm, or else keeps it and takes
+// subjects deeper, so the moves come to an end.
 fn Search.improve_each(edit self, edit gauge: Gauge) -> Bool {
   claim identical(@thesaurus, old @thesaurus) and identical(@start, old @start)
 
@@ -113,20 +114,30 @@ fn Search.better_parent(self, subject: Subject, edit gauge: Gauge) -> Subject? {
   affected = @books_under[subject]
   if affected.is_empty() { return none }
 
-  var best: Subject? = none, least = Harm {}
+  current = @parents[subject] else panic("a top never moves")
+  var best = current, least = Harm {}
   for at in affected { least.add(@harms[at]) }
   for parent in @thesaurus.broader[subject] {
     // Only a parent that passed `fits_under` is ever taken, however little harm another would do.
-    invariant if best is some(to) { @can_move(subject, to) }
+    invariant best == current or @can_move(subject, best)
 
-    if @parents[subject] == parent or not @fits_under(subject, parent) { continue }
+    if parent == current or not @fits_under(subject, parent) { continue }
     var harm = Harm {}
     for at in affected { harm.add(@harm_after_move(at, subject, parent, edit gauge)) }
 
-    if harm < least { (best, least) = (parent, harm) }
+    // Going further down the same branch never hurts a book, and can let another move help one.
+    if harm < least or (harm == least and @is_below(parent, best)) {
+      (best, least) = (parent, harm)
+    }
   }
 
-  best
+  if best == current { none } else { best }
+}
+
+fn Search.is_below(self, subject: Subject, other: Subject) -> Bool {
+  var above = @parents[subject]
+  while above is some(at) and at != other { above = @parents[at] }
+  above is not none
 }
 
 // Whether the subject and all that's below it can go there with no loop and no folding.
