@@ -63,3 +63,13 @@ test "two shortcuts that cross don't split a chain" {
   // It's 0, 1, 2, 3 from the top down, and 2 and 3 also list their grandparents.
   expect parents_of([[], [0], [1, 0], [1, 2]], [[3]], tag_limit: each(1, 9)) == [none, 0, 1, 2]
 }
+
+test "a loop is cut where the books lose no route" {
+  // 0 and 1 are each above the other. With 0 on top, one tag can't keep a book under both 1 and 2.
+  expect parents_of([[1], [0], [0]], [[2]], tag_limit: 1) == [1, none, 0]
+}
+
+test "a loop keeps its broadest subject on top if that loses nothing, or another would fold more" {
+  expect parents_of([[1], [0], [0]], [[2]], tag_limit: 2) == [none, 0, 0]
+  expect parents_of([[1], [0], [0]], [[2]], max_depth: 2, tag_limit: 1) == [none, 0, 0]
+}
