@@ -220,3 +220,18 @@ test "a tree with redundant links to higher subjects costs no book a route or a 
     }
   }
 }
+
+test "no other top for a loop would save a book a route at no cost to the others" {
+  for_each_world((world, moved) => {
+    for top in world.subjects().filter(subject => moved.tree.parents[subject] is none) {
+      for other in above(world.broader, [top]) {
+        for parent in world.broader[top] {
+          var changed = copy moved.tree.parents
+          changed[top] = parent
+          changed[other] = none
+          expect not world.is_plainly_better(changed, moved.tree)
+        }
+      }
+    }
+  })
+}
