@@ -31,7 +31,8 @@ A book has a *route* from a subject if browsing that subject, with all that's be
 - A book that comes with more tags than its limit is cut to the limit, like any other.
 - Between tags that would keep equally much, the one nearest the book's old tags wins.
 - Between a loop's tops that would fold equally little, the one where the most books come into the
-  loop wins, and then the first in the file. A subject whose only broader subject is itself is a top.
+  loop wins, and then the first in the file. It only gives way to save routes, and not to save tags.
+- A subject whose only broader subject is itself is a top.
 - A subject starts under its shallowest parent: of several, the one with the most books, and then the
   first listed. It stays there unless another parent is better for its books, or is as good and is
   below the one that it has. A subject with no books never moves.

@@ -55,13 +55,15 @@ option or a file that can't be read as text, and with 3 if the results can't be 
 3. **Parents.** Subjects move between their old parents, without folding any more, until no one move
    is better for the books. What counts first is how many books would lose routes, then how many of
    their own subjects they'd lose, and how many routes in all. After that it's how many books need
-   added tags, and then how many tags.
+   added tags, and then how many tags. A loop's top also gives way to another of its subjects, if
+   the books would lose less and the same subjects would be folded.
 4. **Tags.** A book gets the fewest added tags that keep all its routes. To make room, it gives up an
    old tag that a narrower one implies. If they still don't fit, it stays under as many of its own
    subjects as it can, and then keeps as many routes as it can.
 
 ## What's proved
-These hold for every thesaurus and set of books. None relies on the program's checking its answer.
+These hold for every thesaurus and set of books. Only one step relies on the program's checking its
+answer: each time a loop's top is changed, the new tree is checked for loops and for what it folds.
 
 **The tree**
 - It has no loops, and each parent was one of that subject's old parents.

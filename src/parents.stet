@@ -6,21 +6,34 @@ import ./harms { Gauge, Harm }
 import ./shallowest { shallowest_tree }
 import ./thesaurus { Subject, Thesaurus }
 import ./trees { Limit, Tree, all_reach_top, depth_is_exact, reaches_top, size_suffices }
+import ./turns { turn_loops }
 
-// Starts from the shallowest tree, which folds only what it must. Then it moves one subject at a
-// time to a parent that suits the books better, while it can do that without folding any more.
+// Starts from the shallowest tree, which folds only what it must. Then it changes one parent or one
+// loop's top at a time, while that suits the books better and folds no more.
 pub fn choose_tree(thesaurus: Thesaurus, books: [Book], max_depth: Limit) -> Tree {
-  claim result.follows(thesaurus) and result.max_depth == max_depth
-  claim result.has_only_forced_tops(thesaurus) and result.folds_only_if_forced(thesaurus)
+  claim result.is_faithful_to(thesaurus) and result.max_depth == max_depth
 
-  start = shallowest_tree(thesaurus, books, max_depth)
+  var tree = with_better_parents(thesaurus, books, shallowest_tree(thesaurus, books, max_depth))
+
+  // Each turn lessens the books' loss, and no move adds to it, so this ends.
+  while turn_loops(thesaurus, books, edit tree) {
+    tree = with_better_parents(thesaurus, books, tree)
+  }
+
+  tree
+}
+
+fn with_better_parents(thesaurus: Thesaurus, books: [Book], start: Tree) -> Tree {
+  proved require start.is_faithful_to(thesaurus)
+  claim result.is_faithful_to(thesaurus) and result.max_depth == start.max_depth
+
   var gauge = Gauge(start.survivors)
   var search = Search(thesaurus, books, start, edit gauge)
   while search.improve_each(edit gauge) {}
 
   parents = thesaurus.subjects().map(subject => search.parents[subject] else start.parents[subject])
   proof whole_has_no_loop(thesaurus, start, search.parents, parents)
-  tree = Tree(parents, max_depth)
+  tree = Tree(parents, start.max_depth)
   proof tops_and_survivors_stay(thesaurus, start, search.parents, tree)
   tree
 }

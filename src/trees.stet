@@ -209,3 +209,8 @@ pub spec fn Tree.folds_only_if_forced(self, thesaurus: Thesaurus) -> Bool {
     }
   }
 }
+
+// Whether it has only old links, and only the tops and the folds that are forced.
+pub spec fn Tree.is_faithful_to(self, thesaurus: Thesaurus) -> Bool {
+  @follows(thesaurus) and @has_only_forced_tops(thesaurus) and @folds_only_if_forced(thesaurus)
+}
