@@ -57,3 +57,23 @@ test "a damaged file is read or refused, with no panic" (position: u8, byte: u8)
   damaged[Int(position) % damaged.size] = byte
   _ = problems_of(damaged.utf8_lossy(), "id,subjects\nb1,mt\n")
 }
+
+test "the columns that aren't used may share a name" {
+  terms = read_terms("note,id,note,broader\nx,mu,y,\n")
+  records = read_records("id,author,subjects,author\nb1,Ann,mu,Bo\n", terms, 3)
+  expect records.sheet.header.cells == ["id", "author", "subjects", "author"]
+  expect records.sheet.rows[0].cells == ["b1", "Ann", "mu", "Bo"]
+}
+
+test "a column that's used can't be repeated" {
+  name = each("id", "subjects", "tag_limit")
+  expect problems_of(web, "id,subjects,tag_limit,{name}\n") == ["1: two columns are called {name}"]
+}
+
+test "every row with the wrong number of cells is listed" {
+  expect problems_of("id,broader\na\nb,a\n\nc,a,b\nd,\"a\n") == [
+    "2: a row has a different number of cells than the header",
+    "5: a row has a different number of cells than the header",
+    "6: a quote isn't closed",
+  ]
+}
