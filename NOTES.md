@@ -39,3 +39,5 @@ A book has a *route* from a subject if browsing that subject, with all that's be
 - A folded subject stays under that first parent too, so it leads to one of its nearest survivors.
 - Ids are compared exactly, once the spaces around them are trimmed. Column names ignore case.
 - Empty entries in a list of ids are skipped. A book may have no subjects, and a file may have no rows.
+- Columns may share a name, unless it's one that the program reads.
+- A file's broken CSV is reported before its other problems, and the thesaurus before the books.

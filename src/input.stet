@@ -149,17 +149,30 @@ fn refuse_any(problems: [Problem]) {
 fn invalid(line: Int, message: Str) -> Invalid { Invalid { problems: [Problem { line, message }] } }
 
 fn Sheet.read(text: Str) -> Sheet {
+  claim if succeeds {
+    every row in result.rows { row.cells.size == result.header.cells.size }
+  }
+
+  var reader = csv.reader(text, ','), rows = List<Row>(), problems = List<Problem>()
   {
-    var reader = csv.named_reader(text, ',')
-    var sheet = Sheet { header: Row { line: reader.line, cells: reader.names }, rows: [] }
-    while reader.next() {
-      sheet.rows.push(Row { line: reader.line, cells: reader.row })
+    while reader.next() { rows.push(Row { line: reader.line, cells: reader.row }) }
+  } catch e {
+    problems.push(Problem { line: e.line, message: "{e.kind.message()}" })
+  }
+
+  header = if rows.is_empty() { Row { line: 1, cells: [] } } else { rows.remove(0) }
+  for at, row in rows {
+    invariant if problems.is_empty() {
+      every earlier in 0..at { rows[earlier].cells.size == header.cells.size }
     }
 
-    sheet
-  } catch e {
-    fail invalid(e.line, "{e.kind.message()}")
+    if row.cells.size != header.cells.size {
+      problems.push(row.problem("a row has a different number of cells than the header"))
+    }
   }
+
+  refuse_any(problems)
+  Sheet { header, rows }
 }
 
 fn Sheet.column(self, name: Str) -> Size? {
