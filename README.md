@@ -83,7 +83,8 @@ under no new subject.
 
 **The rows**
 - In input that's accepted, subjects' ids are unique, and each subject's parents and each book's
-  tags are just those whose ids were found in its row.
+  tags are just those whose ids were found in its row. A subject's id and name, and a book's tag
+  limit, come from its own row too.
 - tree.csv has one row for each survivor and no others, with its name, parent and depth. A parent's
   row comes before its children's.
 - Every old id is in tree.csv or has one `see` row, and never both. The `see` and `see also` rows are
@@ -91,8 +92,9 @@ under no new subject.
 - books.csv has every record, in order, with only its subjects changed. Splitting that cell at `|`
   gives just the ids of the book's new tags.
 
-The proofs start at the rows that the CSV reader returns, and stop at the rows that the CSV writer
-is given for those three files. They say what a run does if it finishes, and not that it will.
+The proofs start once a file's rows have been collected, and stop at the rows that the CSV writer
+is given for those three files. They say what a run does if it finishes, and not that it will. Nor do
+they say that no other tree would lose less, which isn't always so. NOTES.md has examples.
 
 ## What's only tested
 - That each loop's top and each subject's parent are as good as described above, and how ties break.

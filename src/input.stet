@@ -65,6 +65,17 @@ pub fn read_terms(text: Str) -> Terms {
     }
   }
 
+  // Its id and its name come from that same row.
+  claim if succeeds
+      and Sheet.read(text) returns file
+      and file.required_column("id") returns id_at
+      and file.column("name") returns name_at {
+    every at, row in file.rows {
+      result.ids[at] == unicode.trim(row.cells[id_at])
+        and result.names[at] == row.cells[name_at else id_at]
+    }
+  }
+
   sheet = Sheet.read(text)
   (id_column, broader_column) = (sheet.required_column("id"), sheet.required_column("broader"))
   name_column = sheet.column("name") else id_column
@@ -115,6 +126,13 @@ pub fn read_records(text: Str, terms: Terms, usual_limit: Limit) -> Records {
     }
   }
 
+  // No record is dropped or changed, and each book has its own row's limit, or else the usual one.
+  claim if succeeds and Sheet.read(text) returns file and file.column("tag_limit") returns column {
+    identical(result.sheet, file) and every at, row in file.rows {
+      row.tag_limit(column, usual_limit) == result.books[at].tag_limit
+    }
+  }
+
   sheet = Sheet.read(text)
   (id_column, subjects_column) = (sheet.required_column("id"), sheet.required_column("subjects"))
   limit_column = sheet.column("tag_limit")
@@ -125,6 +143,7 @@ pub fn read_records(text: Str, terms: Terms, usual_limit: Limit) -> Records {
     invariant if problems.is_empty() {
       books.size == at and every earlier in 0..at {
         are_listed(books[earlier].tags, terms.ids, sheet.rows[earlier].ids_in(subjects_column))
+          and sheet.rows[earlier].tag_limit(limit_column, usual_limit) == books[earlier].tag_limit
       }
     }
 
@@ -190,6 +209,7 @@ fn Sheet.required_column(self, name: Str) -> Size {
 
 fn Sheet.ids(self, column: Size, edit problems: List<Problem>) -> List<Text> {
   claim result.size == @rows.size
+  claim every at, row in @rows { result[at] == unicode.trim(row.cells[column]) }
   claim if problems.is_empty() { are_unique(result) }
 
   var ids = List<Text>(), first_lines = Map<Text, Int>()
