@@ -6,7 +6,7 @@ proof fn way_shows_within(thesaurus: Thesaurus, subject: Subject, top: Subject, 
   claim thesaurus.is_within(subject, top)
 }
 
-pub proof fn within_itself(thesaurus: Thesaurus, subject: Subject) {
+proof fn within_itself(thesaurus: Thesaurus, subject: Subject) {
   claim thesaurus.is_within(subject, subject)
 }
 

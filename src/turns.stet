@@ -3,7 +3,7 @@ part turns_lemmas
 
 import ./books { Book }
 import ./harms { Gauge, Harm, Loss }
-import ./thesaurus { Subject, Thesaurus, within_both, within_by_link, within_itself }
+import ./thesaurus { Subject, Thesaurus, within_both, within_by_link }
 import ./trees { Tree }
 
 // The loop's `top` goes under `parent`, and the loop is cut above `new_top` instead.

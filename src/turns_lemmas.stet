@@ -6,7 +6,6 @@ proof fn path_was_a_way_up(thesaurus: Thesaurus, tree: Tree, subject: Subject, a
   claim above < thesaurus.size() and thesaurus.is_within(subject, above)
   decreases tree.depths[subject]
 
-  within_itself(thesaurus, subject)
   if subject != above and tree.parents[subject] is some(parent) {
     path_was_a_way_up(thesaurus, tree, parent, above)
     within_by_link(thesaurus, subject, parent, above)
@@ -25,6 +24,8 @@ proof fn tops_stay_forced(thesaurus: Thesaurus, tree: Tree, turn: Turn, turned: 
   Turn { top, parent, new_top } = turn
   path_was_a_way_up(thesaurus, tree, parent, new_top)
   within_by_link(thesaurus, top, parent, new_top)
+
+  // All that's above the new top is in the same loop.
   prove every above: Subject {
     if above < thesaurus.size() and thesaurus.is_within(new_top, above) {
       thesaurus.is_within(top, above) and thesaurus.is_within(above, new_top)
@@ -34,6 +35,7 @@ proof fn tops_stay_forced(thesaurus: Thesaurus, tree: Tree, turn: Turn, turned: 
     within_both(thesaurus, above, top, new_top)
   }
 
+  // Another top that was below the new one would have been below the old one.
   prove every below: Subject {
     if thesaurus.is_within(below, new_top) { thesaurus.is_within(below, top) }
   } by {
