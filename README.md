@@ -32,6 +32,7 @@ Both files are UTF-8 CSV with a header row, and have `|` between the ids in a ce
 
 ## Output
 `--out` names a new or empty folder, inside one that exists. It gets all of these files, or none.
+An empty one is replaced, so it can't be `.` or a link.
 
 | File | What it holds |
 |-|-|
@@ -46,7 +47,8 @@ The last three are for spreadsheets, so a cell that could run as a formula gets 
 Read loops.csv first. Routes through a loop are kept like any others, which can add odd tags.
 
 It exits with 1 if an input is invalid, and lists the problems by line. It exits with 2 for a bad
-option or a file that can't be read as text, and with 3 if the results can't be saved.
+option or a file that can't be read as text, and with 3 if the results can't be saved. If only the
+summary can't be printed, the results are saved, and it exits with 101, or 141 for a closed pipe.
 
 ## How it decides
 1. **Loops.** A loop that leads up to another subject hangs from there. One that leads nowhere gets
@@ -107,4 +109,5 @@ they say that no other tree would lose less, which isn't always so. NOTES.md has
 
 The choices are compared with a slow model on 3,500 random catalogs, of up to 60 subjects and a depth
 limit of up to 12. The rules are also checked from the saved files alone, on random catalogs with
-awkward ids, and on one with 30,000 subjects and 100,000 books.
+awkward ids, and on one with 30,000 subjects and 100,000 books. Another 500 are strict trees with
+redundant links to higher subjects, where no book may lose a route or have its tags changed.
