@@ -1,28 +1,12 @@
 # Notes
 
 ## Open questions
-- **Is a loss "forced" in the chosen tree, or in every possible tree?** We say the chosen one. Books
-  compete for parents, and there are too many trees to try. The search stops when no change of one
-  subject's parent, or of one loop's top, would do better, so it misses what takes two changes at once.
-  Take a chain a, b, c, d from the top down, with d also under b, and e under d and c. At depth 4, a
-  book on d with one tag loses c, which moving both d and e would keep. Of 12,000 tiny, tangled catalogs
-  with tight limits, 147 lost a route where another tree lost none and folded no more. Trying
-  pairs of changes would find more of those, but not all, and would be much slower.
-- **Should a subject with no books be folded to save a book's route?** We say no, as rule 6 does. Take
-  a chain a, b, c, d, with c also under a, and no books on d. At depth 3, c stays under a so that d
-  survives, and a book on c with one tag loses b. A loop's top likewise goes first by what it folds.
-- **What can a subject gain?** SPEC.md asks for the results "gained or lost", and also forbids any
-  book to appear under a new subject. So `gained` is counted, and is always 0. The report also gives
-  the books that added tags kept under each subject, and those tagged with it directly, which can grow.
-  It doesn't count the extra books that a reader finds by following a `see` to a broader subject.
-- **Is a route through an accidental loop worth keeping?** SPEC.md lets only the two limits take a
-  route away, so it's kept, by an added tag if need be. That can put a narrow subject on many broad
-  books. To avoid it, mend the loop in the thesaurus and run again.
-- **May a cataloger's tag be dropped?** We say yes, when the book is at its limit and a narrower tag
-  still shows it under that subject. Otherwise it would lose a route that the limit doesn't force.
+None.
 
 ## Rules that must always hold
 A book has a *route* from a subject if browsing that subject, with all that's below it, finds the book.
+Rules 1 to 8 are about the thesaurus without its struck links. In 6 and 7, a placed subject has only
+the link that it was given. No decision excuses a loop, a broken limit or a book under a new subject.
 
 1. Every old subject leads to exactly one surviving subject.
 2. The tree has no loops, gives a subject at most one parent, and is no deeper than the depth limit.
@@ -33,8 +17,20 @@ A book has a *route* from a subject if browsing that subject, with all that's be
 6. A subject is folded away only if every way down to it from a top subject is over the depth limit.
 7. A subject is a top only if it had nothing above it, or is the one top of a loop with no way out.
 8. tree.csv, cross_references.csv and books.csv have just that tree and those tags, and every record.
+9. A run that succeeds obeys every decision. Each placed subject is in tree.csv with just that parent,
+   and no book appears under a subject that it reached only through struck links.
+10. Given a run's freeze.csv, the same thesaurus and depth limit give the same tree.csv, whatever the
+    books and tag limits.
 
 ## Other rules
+- A loss is judged in the chosen tree. The search stops when no change of one subject's parent, or of
+  one loop's top, would do better, so it misses what takes two changes at once. Take a chain a, b, c, d
+  from the top down, with d also under b, and e under d and c. At depth 4, a book on d with one tag
+  loses c, which moving both d and e would keep.
+- No subject is folded to save a route, even one that has no books.
+- `gained` is always 0. It doesn't count the books that a reader finds by following a `see`.
+- A route through a loop is kept, by an added tag if need be, unless it needs a struck link.
+- A book that's at its limit may give up a cataloger's tag that a narrower one implies.
 - A book's own subjects keep their order and come before its added tags. A repeated tag counts once.
 - A book that comes with more tags than its limit is cut to the limit, like any other.
 - Between tags that would keep equally much, the one nearest the book's old tags wins.
@@ -49,4 +45,17 @@ A book has a *route* from a subject if browsing that subject, with all that's be
   not spelling, so `tag limit` is just another column.
 - Empty entries in a list of ids are skipped. A book may have no subjects, and a file may have no rows.
 - Columns may share a name, unless it's one that the program reads.
-- A file's broken CSV is reported before its other problems, and the thesaurus before the books.
+- A file's broken CSV is reported before its other problems, the thesaurus before the books, and the
+  books before the decisions.
+- A decision's `broader` is one id, and not a list. A subject can't be placed under itself, even if
+  it lists itself.
+- Every row with a mistake of its own is listed, even a repeated one. A place that's in a circle, or
+  is too deep, is listed once, at its first line.
+- A loop's top is chosen without regard to the places below it, so a place is refused as too deep even
+  if another top would have saved it. Placing that top settles it.
+- When a loop's top is chosen, a book counts under every subject that it has a route from, even by a
+  placed subject's old link. That link itself isn't counted as a way into the loop.
+- A subject may be placed under a parent whose link to it is struck, if that parent is still above it
+  another way. loops.csv still marks the link `struck`.
+- freeze.csv fixes tree.csv alone. A folded subject with several nearest survivors may lead to another
+  of them when the books change.
