@@ -1,4 +1,5 @@
 // The rows of the files that the new catalog loads.
+import ./decisions { Decisions }
 import ./effects { Effects }
 import ./input { Records, Terms, id_separator }
 import ./migration { Migration, migrate }
@@ -10,7 +11,8 @@ import ./trees { Limit }
 // The old catalog, and what becomes of it.
 pub type Catalog {
   pub readonly terms: Terms,
-  pub readonly records: Records,
+  pub readonly records: Records,  // Its books have only the routes that need no struck link.
+  pub readonly decisions: Decisions,
   pub readonly moved: Migration,
   pub readonly effects: Effects,
 }
@@ -19,16 +21,21 @@ pub type Catalog {
     every tag in tags { @moved.tree.survives(tag) }
   }
 
-pub fn Catalog.new(take terms: Terms, take records: Records, max_depth: Limit) -> Catalog {
-  proved require every book in records.books { book.is_from(terms.thesaurus) }
+pub fn Catalog.new(
+  take terms: Terms,
+  take records: Records,
+  take decisions: Decisions,
+  max_depth: Limit,
+) -> Catalog {
+  proved require every book in records.books { book.is_from(decisions.mended) }
   claim identical(result.terms, old terms) and identical(result.records, old records)
 
   // The rows are made from what `migrate` returned, so all of its claims apply to them.
-  claim identical(result.moved, migrate(result.terms.thesaurus, result.records.books, max_depth))
+  claim identical(result.moved, migrate(result.decisions.mended, result.records.books, max_depth))
 
-  moved = migrate(terms.thesaurus, records.books, max_depth)
+  moved = migrate(decisions.mended, records.books, max_depth)
   effects = Effects.of(moved.tree, records.books, moved.new_tags)
-  Catalog { terms, records, moved, effects }
+  Catalog { terms, records, decisions, moved, effects }
 }
 
 spec fn Catalog.is_tree_row(self, row: [Text], subject: Subject) -> Bool {
@@ -75,7 +82,7 @@ pub fn Catalog.tree_rows(self) -> List<List<Text>> {
 fn Catalog.tree_row(self, subject: Subject) -> List<Text> {
   claim if @moved.tree.survives(subject) { @is_tree_row(result, subject) }
 
-  parent = if @moved.tree.parents[subject] is some(above) { @terms.ids[above] } else { "" }
+  parent = @terms.id_or_blank(@moved.tree.parents[subject])
   [@terms.ids[subject], @terms.names[subject], parent, "{@moved.tree.depths[subject]}"]
 }
 
@@ -105,7 +112,7 @@ pub fn Catalog.book_row(self, at: Size) -> List<Text> {
 
 spec fn Catalog.is_reference_row(self, row: [Text], reference: Reference) -> Bool {
   [from, from_name, kind, to, to_name] = row else return false
-  reference.is_due(@terms.thesaurus, @moved.tree)
+  reference.is_due(@decisions.mended, @moved.tree)
     and from == @terms.ids[reference.from]
     and from_name == @terms.names[reference.from]
     and kind == reference.kind.words
@@ -119,7 +126,7 @@ spec fn Catalog.are_reference_rows(self, rows: [List<Text>]) -> Bool {
     any reference: Reference { @is_reference_row(row, reference) }
   })
     and every reference: Reference {
-      not reference.is_due(@terms.thesaurus, @moved.tree)
+      not reference.is_due(@decisions.mended, @moved.tree)
         or any row in rows { @is_reference_row(row, reference) }
     }
 }
@@ -135,11 +142,11 @@ pub fn Catalog.reference_rows(self) -> List<List<Text>> {
     }
   }
 
-  cross_references(@terms.thesaurus, @moved.tree).map(reference => @reference_row(reference))
+  cross_references(@decisions.mended, @moved.tree).map(reference => @reference_row(reference))
 }
 
 fn Catalog.reference_row(self, reference: Reference) -> List<Text> {
-  claim if reference.is_due(@terms.thesaurus, @moved.tree) { @is_reference_row(result, reference) }
+  claim if reference.is_due(@decisions.mended, @moved.tree) { @is_reference_row(result, reference) }
 
   Reference { from, kind, to } = reference
   [@terms.ids[from], @terms.names[from], kind.words, @terms.ids[to], @terms.names[to]]
@@ -174,5 +181,5 @@ pub proof fn no_old_id_is_stranded(
   }
 
   prove has_row(listed, id) == tree.survives(subject)
-  prove tree.survives(subject) or see.is_due(catalog.terms.thesaurus, tree)
+  prove tree.survives(subject) or see.is_due(catalog.decisions.mended, tree)
 }

@@ -159,7 +159,26 @@ pub fn read_records(text: Str, terms: Terms, usual_limit: Limit) -> Records {
   Records { ids, books, sheet, subjects_column }
 }
 
-fn refuse_any(problems: [Problem]) {
+// Returns the subject with this id, or else adds a problem with the row.
+pub fn Terms.look_up(self, id: Str, row: Row, edit problems: List<Problem>) -> Subject? {
+  subject = @by_id.get(id) else {
+    problems.push(row.unknown_subject(id))
+    return none
+  }
+
+  subject
+}
+
+pub fn Terms.id_or_blank(self, subject: Subject?) -> Str {
+  if subject is some(at) { @ids[at] } else { "" }
+}
+
+// Gives each book the routes that it has in this thesaurus.
+pub fn Records.reroute(edit self, thesaurus: Thesaurus) {
+  for edit book in @books { book = Book(thesaurus, book.tags, book.tag_limit) }
+}
+
+pub fn refuse_any(problems: [Problem]) {
   if not problems.is_empty() {
     fail Invalid { problems: problems.sorted_by(problem => problem.line) }
   }
@@ -167,7 +186,7 @@ fn refuse_any(problems: [Problem]) {
 
 fn invalid(line: Int, message: Str) -> Invalid { Invalid { problems: [Problem { line, message }] } }
 
-fn Sheet.read(text: Str) -> Sheet {
+pub fn Sheet.read(text: Str) -> Sheet {
   claim if succeeds {
     every row in result.rows { row.cells.size == result.header.cells.size }
   }
@@ -203,7 +222,7 @@ fn Sheet.column(self, name: Str) -> Size? {
   names.find_where(other => other == name)
 }
 
-fn Sheet.required_column(self, name: Str) -> Size {
+pub fn Sheet.required_column(self, name: Str) -> Size {
   @column(name) else fail invalid(@header.line, "there's no column called {name}")
 }
 
@@ -232,7 +251,11 @@ fn Sheet.ids(self, column: Size, edit problems: List<Problem>) -> List<Text> {
   ids
 }
 
-fn Row.problem(self, message: Str) -> Problem { Problem { line: @line, message } }
+pub fn Row.problem(self, message: Str) -> Problem { Problem { line: @line, message } }
+
+fn Row.unknown_subject(self, id: Str) -> Problem {
+  @problem("the thesaurus has no subject \"{id}\"")
+}
 
 fn Row.ids_in(self, column: Size) -> List<Str> {
   var ids = @cells[column].split_text(id_separator)
@@ -269,7 +292,7 @@ fn Row.subjects(
     if by_id.get(id) is some(subject) {
       subjects.add(subject)
     } else {
-      problems.push(@problem("the thesaurus has no subject \"{id}\""))
+      problems.push(@unknown_subject(id))
     }
   }
 

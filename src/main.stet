@@ -1,7 +1,8 @@
-// subject-tree THESAURUS BOOKS --max-depth N --max-tags N --out FOLDER
+// subject-tree THESAURUS BOOKS --max-depth N --max-tags N --out FOLDER [--decisions FILE]
 import cli
 import io
 import ./catalog { Catalog }
+import ./decisions { Decisions, read_decisions }
 import ./input
 import ./output
 import ./reports
@@ -17,13 +18,17 @@ const exit_not_saved: u8 = 3
 data Options {
   thesaurus: cli.File,
   books: cli.File,
-  max_depth: Limit,  // how many levels the tree may have, counting the top
-  max_tags: Limit,   // how many tags a book may have, unless it has its own tag_limit
-  out: cli.File,     // a new or empty folder for the results
+  max_depth: Limit,      // how many levels the tree may have, counting the top
+  max_tags: Limit,       // how many tags a book may have, unless it has its own tag_limit
+  out: cli.File,         // a new or empty folder for the results
+  decisions: cli.File?,  // the editors' decisions, as CSV with the columns action, id and broader
 }
 
 Options is cli.Cli {
-  thesaurus as "THESAURUS", books as "BOOKS", out as "-o --out FOLDER"
+  thesaurus as "THESAURUS",
+  books as "BOOKS",
+  out as "-o --out FOLDER",
+  decisions as "--decisions FILE"
 }
 
 // A run's end, after the reason has been printed.
@@ -37,8 +42,15 @@ fn main() -> u8 {
 
 fn run(options: Options) {
   terms = load(options.thesaurus, text => input.read_terms(text))
-  records = load(options.books, text => input.read_records(text, terms, options.max_tags))
-  catalog = Catalog(terms, records, options.max_depth)
+  var records = load(options.books, text => input.read_records(text, terms, options.max_tags))
+  decided = if options.decisions is some(file) {
+    load(file, text => read_decisions(text, terms))
+  } else {
+    Decisions.empty(terms.thesaurus)
+  }
+
+  decided.mend(edit records)
+  catalog = Catalog(terms, records, decided, options.max_depth)
   output.save(catalog, options.out.path()) catch e {
     complain("can't save the results in {options.out.text()}: {e}")
     fail Stopped { exit_code: exit_not_saved }

@@ -140,3 +140,36 @@ test "whatever fails, the results are all there or none are" with scenarios {
 test "two runs into one folder never mix their results" with scenarios {
   with_tool(() => check_concurrent(command, command.replace("depth 2", "depth 1"), busy: ["busy"]))
 }
+
+fn run_with_decisions(rows: Str) -> CommandResult {
+  write_file("d.csv", "action,id,broader\n{rows}")
+  run_command("{command} --decisions d.csv")
+}
+
+test "a struck link gives no parent, no tag and no cross-reference" with scenarios {
+  with_tool(() => {
+    expect run_with_decisions("strike,mt,music\n").exit_code == 0
+    expect read_file("new/tree.csv")
+      == "id,name,parent,depth\nmusic,music,,1\nmedicine,medicine,,1\nmt,mt,medicine,2\n"
+    expect read_file("new/books.csv") == records.replace("drums", "mt")
+    expect read_file("new/cross_references.csv")
+      == "from,from_name,kind,to,to_name\ndrums,drums,see,mt,mt\n"
+  })
+}
+
+test "bad decisions are refused, once the other two files have passed" with scenarios {
+  with_tool(() => {
+    expect run_command("{command} --decisions d.csv")
+      == CommandResult { exit_code: 2, stderr: "subject-tree: d.csv: no such file or folder\n" }
+    expect run_with_decisions("cut,mt,music\n") == CommandResult {
+      exit_code: 1,
+      stderr: "subject-tree: d.csv:2: there's no action \"cut\"\n",
+    }
+
+    expect read_file("new/tree.csv") is none
+
+    write_file("books.csv", "id,subjects\n,mt\n")
+    expect run_with_decisions("cut,mt,music\n")
+      == CommandResult { exit_code: 1, stderr: "subject-tree: books.csv:2: the id is blank\n" }
+  })
+}

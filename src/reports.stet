@@ -52,7 +52,7 @@ pub fn loop_rows<E>(catalog: Catalog, add_row: fn([Text]) fails E) {
 }
 
 pub fn summary(catalog: Catalog) -> List<Text> {
-  Catalog { terms, records, moved, effects } = catalog
+  Catalog { terms, records, moved, effects, .. } = catalog
   folded = terms.thesaurus.subjects().count(subject => not moved.tree.survives(subject))
   counts = effects.by_subject
   [

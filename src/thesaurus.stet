@@ -4,6 +4,8 @@ part thesaurus_lemmas
 // A subject's position in the thesaurus.
 pub type Subject = u32
 
+pub data Link { subject: Subject, parent: Subject }
+
 pub type Thesaurus {
   pub readonly broader: List<List<Subject>>,
   pub readonly narrower: List<List<Subject>>,
@@ -47,6 +49,13 @@ pub fn Thesaurus.new(take broader: List<List<Subject>>) -> Thesaurus {
 pub fn Thesaurus.size(self) -> Size { @broader.size }
 
 pub fn Thesaurus.subjects(self) -> List<Subject> { List.filled_by(@size(), at => u32(at)) }
+
+// Returns the thesaurus as it would be if it had never had these links.
+pub fn Thesaurus.without(self, links: Set<Link>) -> Thesaurus {
+  Thesaurus(@subjects().map(subject => {
+    @broader[subject].filter(parent => not links.has(Link { subject, parent }))
+  }))
+}
 
 // Whether `routes` has just the subjects from which browsing finds a book with these tags, each
 // once.
