@@ -34,7 +34,10 @@ pub fn Catalog.new(
   claim identical(result.moved, migrate(result.decisions.mended, result.records.books, max_depth))
 
   moved = migrate(decisions.mended, records.books, max_depth)
-  effects = Effects.of(moved.tree, records.books, moved.new_tags)
+  effects = Effects.of(moved.tree, records.books, moved.new_tags, book => {
+    decisions.given_routes(terms.thesaurus, book)
+  })
+
   Catalog { terms, records, decisions, moved, effects }
 }
 

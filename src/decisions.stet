@@ -1,5 +1,6 @@
 // Reads the editors' decisions from CSV.
 import unicode
+import ./books { Book }
 import ./input { Problem, Records, Row, Sheet, Terms, refuse_any }
 import ./thesaurus { Link, Subject, Thesaurus }
 
@@ -72,4 +73,9 @@ fn collect_strikes(listed: [Decision], terms: Terms, edit problems: List<Problem
 // Leaves each book the routes that need no struck link.
 pub fn Decisions.mend(self, edit records: Records) {
   if not @strikes.is_empty() { records.reroute(@mended) }
+}
+
+// Returns the routes that a mended book had before any link was struck.
+pub fn Decisions.given_routes(self, given: Thesaurus, book: Book) -> List<Subject> {
+  if @strikes.is_empty() { book.routes } else { given.routes_to(book.tags) }
 }

@@ -5,7 +5,7 @@ fn sample_tree() -> Tree {
 
 fn effects_of(old_tags: [Subject], new_tags: List<Subject>) -> Effects {
   web = thesaurus.Thesaurus([[], [], [], [0, 1, 2], [3], []])
-  Effects.of(sample_tree(), [Book(web, old_tags, 2)], [new_tags])
+  Effects.of(sample_tree(), [Book(web, old_tags, 2)], [new_tags], book => book.routes)
 }
 
 test "each route is kept, kept by an added tag, or lost to one of the limits" {
@@ -24,7 +24,8 @@ test "each route is kept, kept by an added tag, or lost to one of the limits" {
     books_with_losses: 1,
   }
 
-  expect effects.routes_lost_to(sample_tree(), each(Cause.all)) == 1
+  expect effects.routes_lost_to(sample_tree(), each(Cause.depth_limit, Cause.tag_limit)) == 1
+  expect effects.routes_lost_to(sample_tree(), :struck_link) == 0
 }
 
 test "a wrong tag would show up as a gain" {

@@ -56,7 +56,9 @@ fn run(options: Options) {
     fail Stopped { exit_code: exit_not_saved }
   }
 
-  for line in reports.summary(catalog) { Console.print(line) }
+  for line in reports.summary(catalog, shows_decisions: options.decisions is not none) {
+    Console.print(line)
+  }
 }
 
 fn load<T: Owned>(file: cli.File, parse: fn(Str) -> T fails input.Invalid) -> T {

@@ -141,9 +141,10 @@ test "two runs into one folder never mix their results" with scenarios {
   with_tool(() => check_concurrent(command, command.replace("depth 2", "depth 1"), busy: ["busy"]))
 }
 
-fn run_with_decisions(rows: Str) -> CommandResult {
+fn run_with_decisions(rows: Str, max_depth: Int = 2, max_tags: Int = 2) -> CommandResult {
   write_file("d.csv", "action,id,broader\n{rows}")
-  run_command("{command} --decisions d.csv")
+  limits = "--max-depth {max_depth} --max-tags {max_tags}"
+  run_command("web.csv books.csv {limits} --decisions d.csv --out new")
 }
 
 test "a struck link gives no parent, no tag and no cross-reference" with scenarios {
@@ -171,5 +172,74 @@ test "bad decisions are refused, once the other two files have passed" with scen
     write_file("books.csv", "id,subjects\n,mt\n")
     expect run_with_decisions("cut,mt,music\n")
       == CommandResult { exit_code: 1, stderr: "subject-tree: books.csv:2: the id is blank\n" }
+  })
+}
+
+test "a route that needed a struck link is lost to it, even from a folded subject" with scenarios {
+  with_tool(() => {
+    write_file("web.csv", "id,broader\na,\nb,a|e\nc,b\nd,a|c\ne,d\n")
+    write_file("books.csv", "id,subjects,tag_limit\nb1,d,\nb2,c,1\n")
+    expect run_with_decisions("strike,d,c\n").stdout
+      .ends_with("depth limit: 2\n  lost to tag limits: 1\n  lost to struck links: 3\n")
+    expect read_file("new/browsing.csv") == """
+      id,name,before,after,gained,lost,lost_to,kept_by_added_tags,tagged_before,tagged_after
+      a,a,2,2,0,0,,0,0,0
+      b,b,2,1,0,1,struck link,0,0,1
+      c,c,2,0,0,2,struck link|depth limit,0,1,0
+      d,d,2,1,0,1,tag limit,0,1,1
+      e,e,2,0,0,2,struck link|depth limit,0,0,0
+
+      """
+    expect read_file("new/lost_routes.csv") == """
+      book,subject,name,lost_to
+      b1,c,c,struck link
+      b1,b,b,struck link
+      b1,e,e,struck link
+      b2,c,c,depth limit
+      b2,e,e,depth limit
+      b2,d,d,tag limit
+
+      """
+    expect read_file("new/loops.csv") == """
+      loop,id,name,broader,broader_name,link
+      1,b,b,e,e,cut
+      1,c,c,b,b,kept
+      1,d,d,c,c,struck
+      1,e,e,d,d,kept
+
+      """
+  })
+}
+
+test "a struck loop is still counted, and its false routes are lost" with scenarios {
+  with_tool(() => {
+    write_file(
+      "web.csv",
+      "id,broader\nscience,lasers\nphysics,science\noptics,physics\n"
+        + "lasers,optics\nbiology,science\n",
+    )
+    write_file("books.csv", "id,subjects,tag_limit\nb1,biology,\nb2,lasers,\nb3,physics,\n")
+    expect run_with_decisions("strike,science,lasers\n", max_depth: 3).stdout == """
+      Subjects: 4 in the tree, 1 folded
+      Loops broken: 1
+      Decisions: 1 struck, 0 placed
+      Books: 3 in all, 0 with added tags, 3 with lost routes
+      Tags added: 0
+      Routes: 13 before, 7 after
+        gained: 0
+        kept by added tags: 0
+        lost to the depth limit: 1
+        lost to tag limits: 0
+        lost to struck links: 5
+
+      """
+  })
+}
+
+test "a file with no decisions still adds its lines to the summary" with scenarios {
+  with_tool(() => {
+    summary = run_with_decisions("").stdout
+    expect summary.contains("Loops broken: 0\nDecisions: 0 struck, 0 placed\nBooks: ")
+    expect summary.ends_with("\n  lost to struck links: 0\n")
   })
 }

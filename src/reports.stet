@@ -1,7 +1,9 @@
-// The reports that tell a librarian what the move did.
+// The reports that tell a librarian what the move did. They compare with the thesaurus as it was
+// given, struck links and all.
 import ./catalog { Catalog }
-import ./effects { cause_of_loss, lost_routes }
+import ./effects { Cause, LostRoute, lost_routes }
 import ./loops { LoopLink, loop_links }
+import ./thesaurus { Link }
 
 pub fn browsing_rows<E>(catalog: Catalog, add_row: fn([Text]) fails E) {
   add_row([
@@ -9,6 +11,8 @@ pub fn browsing_rows<E>(catalog: Catalog, add_row: fn([Text]) fails E) {
     "tagged_before", "tagged_after",
   ])
   for at, counts in catalog.effects.by_subject {
+    causes =
+      Cause.all.filter(it => catalog.effects.books_lost_to(catalog.moved.tree, u32(at), it) > 0)
     add_row([
       catalog.terms.ids[at],
       catalog.terms.names[at],
@@ -16,7 +20,7 @@ pub fn browsing_rows<E>(catalog: Catalog, add_row: fn([Text]) fails E) {
       "{counts.after}",
       "{counts.gained}",
       "{counts.lost}",
-      if counts.lost > 0 { cause_of_loss(catalog.moved.tree, u32(at)).words } else { "" },
+      causes.map(cause => cause.words).join("|"),
       "{counts.kept_by_added_tags}",
       "{counts.tagged_before}",
       "{counts.tagged_after}",
@@ -25,11 +29,12 @@ pub fn browsing_rows<E>(catalog: Catalog, add_row: fn([Text]) fails E) {
 }
 
 pub fn loss_rows<E>(catalog: Catalog, add_row: fn([Text]) fails E) {
-  Catalog { terms, records, moved, .. } = catalog
+  Catalog { terms, records, decisions, moved, .. } = catalog
   add_row(["book", "subject", "name", "lost_to"])
   for at, book in records.books {
-    for subject in lost_routes(book, moved.tree.routes_to(moved.new_tags[at])) {
-      cause = cause_of_loss(moved.tree, subject)
+    before = decisions.given_routes(terms.thesaurus, book)
+    after = moved.tree.routes_to(moved.new_tags[at])
+    for LostRoute { subject, cause } in lost_routes(moved.tree, book, before, after) {
       add_row([records.ids[at], terms.ids[subject], terms.names[subject], cause.words])
     }
   }
@@ -39,7 +44,14 @@ pub fn loop_rows<E>(catalog: Catalog, add_row: fn([Text]) fails E) {
   terms = catalog.terms
   add_row(["loop", "id", "name", "broader", "broader_name", "link"])
   for LoopLink { number, subject, parent } in loop_links(terms.thesaurus) {
-    fate = if catalog.moved.tree.parents[subject] == parent { "kept" } else { "cut" }
+    fate = if catalog.decisions.strikes.has(Link { subject, parent }) {
+      "struck"
+    } else if catalog.moved.tree.parents[subject] == parent {
+      "kept"
+    } else {
+      "cut"
+    }
+
     add_row([
       "{number}",
       terms.ids[subject],
@@ -51,11 +63,11 @@ pub fn loop_rows<E>(catalog: Catalog, add_row: fn([Text]) fails E) {
   }
 }
 
-pub fn summary(catalog: Catalog) -> List<Text> {
-  Catalog { terms, records, moved, effects, .. } = catalog
+pub fn summary(catalog: Catalog, shows_decisions: Bool) -> List<Text> {
+  Catalog { terms, records, decisions, moved, effects } = catalog
   folded = terms.thesaurus.subjects().count(subject => not moved.tree.survives(subject))
   counts = effects.by_subject
-  [
+  var lines: List<Text> = [
     "Subjects: {terms.ids.size - folded} in the tree, {folded} folded",
     "Loops broken: {loop_links(terms.thesaurus).last()?.number else 0}",
     "Books: {records.books.size} in all, {effects.books_added_to} with added tags, "
@@ -67,4 +79,11 @@ pub fn summary(catalog: Catalog) -> List<Text> {
     "  lost to the depth limit: {effects.routes_lost_to(moved.tree, :depth_limit)}",
     "  lost to tag limits: {effects.routes_lost_to(moved.tree, :tag_limit)}",
   ]
+
+  if shows_decisions {
+    lines.insert(2, "Decisions: {decisions.strikes.size} struck, 0 placed")
+    lines.push("  lost to struck links: {effects.routes_lost_to(moved.tree, :struck_link)}")
+  }
+
+  lines
 }
