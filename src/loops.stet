@@ -75,7 +75,8 @@ fn is_alone(thesaurus: Thesaurus, top: Subject) -> Bool {
   thesaurus.broader[top].all(parent => parent == top)
 }
 
-// Returns the subjects of a loop that has no way out, starting where the most books come into it.
+// Returns the subjects that could be the top of a loop with no way out, starting where the most
+// books come into it. There's always one, since a circle of places is refused.
 fn loop_members(thesaurus: Thesaurus, first: Subject, entering: [Int]) -> List<Subject> {
   claim every member in result {
     member < thesaurus.size() and thesaurus.is_within(first, member)
@@ -86,7 +87,9 @@ fn loop_members(thesaurus: Thesaurus, first: Subject, entering: [Int]) -> List<S
     route_leads_to_tag(thesaurus, [first], members, at)
   }
 
-  members.sorted_by(member => (-entering[member], member))
+  members
+    .filter(member => not thesaurus.pinned.has(member))
+    .sorted_by(member => (-entering[member], member))
 }
 
 // Counts the books that reach each subject other than along a loop's link. All of a loop's subjects

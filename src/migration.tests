@@ -4,12 +4,18 @@ import ./worlds { World, above, as_links }
 fn for_each_world(check: fn(World, Migration)) {
   small = List.filled_by(3000, seed => World.small(u64(seed)))
   large = List.filled_by(500, seed => World.large(u64(seed)))
-  for world in small + large { check(world, world.migrated()) }
+  unplaced = small[..1000] + large[..200]
+  placed = List.filled_by(unplaced.size, at => unplaced[at].with_places(u64(at)))
+  for world in small + large + placed { check(world, world.migrated()) }
 }
 
 fn World.migrated(self) -> Migration {
   web = Thesaurus(@broader)
-  migrate(web, @books.map(book => Book(web, book.tags, book.limit)), @max_depth)
+  migrate(
+    web.with_places(@places),
+    @books.map(book => Book(web, book.tags, book.limit)),
+    @max_depth,
+  )
 }
 
 test "the worlds have deep folding, long loops with no way out, and full books with many tags" {
@@ -29,6 +35,32 @@ test "the worlds have deep folding, long loops with no way out, and full books w
   })
 
   expect deep >= 10 and looped >= 10 and full >= 10
+}
+
+test "the worlds have places in loops with no way out, and far above their subjects" {
+  var looped = 0, far = 0
+  for_each_world((world, moved) => {
+    for subject, place in world.places {
+      parent = place else continue
+      if not world.broader[subject].has(parent) { far += 1 }
+      top = moved.tree.path_from(subject).last() else panic("a path has its own subject")
+      if above(world.placed_links(), [top]).has(subject) { looped += 1 }
+    }
+  })
+
+  expect looped >= 50 and far >= 50
+}
+
+test "a placed subject has the parent that it was given, and any other has one of its old ones" {
+  for_each_world((world, moved) => {
+    for at, parent in moved.tree.parents {
+      if world.places.get(u32(at)) is some(place) {
+        expect parent == place
+      } else if parent is some(chosen) {
+        expect world.broader[at].has(chosen)
+      }
+    }
+  })
 }
 
 fn World.surviving(self, parents: [Subject?]) -> Set<Subject> {
@@ -68,10 +100,11 @@ test "a subject is folded only if it's too far from every top" {
 test "a folded subject leads to one of its nearest survivors" {
   for_each_world((world, moved) => {
     surviving = world.surviving(moved.tree.parents)
+    links = world.placed_links()
     for subject in world.subjects() {
       var steps = 0
-      while not above(world.broader, [subject], steps).any(at => surviving.has(at)) { steps += 1 }
-      expect above(world.broader, [subject], steps).has(moved.tree.survivors[subject])
+      while not above(links, [subject], steps).any(at => surviving.has(at)) { steps += 1 }
+      expect above(links, [subject], steps).has(moved.tree.survivors[subject])
     }
   })
 }
@@ -79,9 +112,11 @@ test "a folded subject leads to one of its nearest survivors" {
 test "only a closed loop is given a top, and no other top for it would fold fewer routes" {
   for_each_world((world, moved) => {
     tops = world.subjects().filter(subject => moved.tree.parents[subject] is none)
+    links = world.placed_links()
     for top in tops {
-      for other in above(world.broader, [top]) {
-        expect above(world.broader, [other]).has(top) and tops.has(other) == (other == top)
+      for other in above(links, [top]) {
+        expect above(links, [other]).has(top) and tops.has(other) == (other == top)
+        if world.places.has(other) { continue }
         swapped = tops.map(at => if at == top { other } else { at })
         expect world.routes_within_reach(swapped) <= world.routes_within_reach(tops)
       }
@@ -167,6 +202,7 @@ test "no change of one parent would be better for the books" {
     surviving = world.surviving(tree.parents)
     harm = world.harm(tree.parents, tree.survivors)
     for subject in surviving {
+      if world.places.has(subject) { continue }
       for parent in world.broader[subject] {
         var changed = copy tree.parents
         changed[subject] = parent
@@ -201,6 +237,7 @@ fn World.is_plainly_better(self, changed: [Subject?], tree: Tree) -> Bool {
 test "no change of one parent would save a book a route at no cost to the others" {
   for_each_world((world, moved) => {
     for subject in world.surviving(moved.tree.parents) {
+      if world.places.has(subject) { continue }
       for parent in world.broader[subject].filter(it => moved.tree.parents[subject] != it) {
         var changed = copy moved.tree.parents
         changed[subject] = parent
@@ -224,7 +261,8 @@ test "a tree with redundant links to higher subjects costs no book a route or a 
 test "no other top for a loop would save a book a route at no cost to the others" {
   for_each_world((world, moved) => {
     for top in world.subjects().filter(subject => moved.tree.parents[subject] is none) {
-      for other in above(world.broader, [top]) {
+      for other in above(world.placed_links(), [top]) {
+        if world.places.has(other) { continue }
         for parent in world.broader[top] {
           var changed = copy moved.tree.parents
           changed[top] = parent

@@ -6,9 +6,13 @@ pub type Subject = u32
 
 pub data Link { subject: Subject, parent: Subject }
 
+// The parent that the editors gave each placed subject, or none if they made it a top.
+pub type Places = Map<Subject, Subject?>
+
 pub type Thesaurus {
   pub readonly broader: List<List<Subject>>,
   pub readonly narrower: List<List<Subject>>,
+  pub readonly pinned: Set<Subject>,  // These were placed under a parent, so none can be a top.
 }
   claim @narrower.size == @broader.size <= 1 << 32
   claim every subject: Subject {
@@ -43,7 +47,7 @@ pub fn Thesaurus.new(take broader: List<List<Subject>>) -> Thesaurus {
     }
   }
 
-  Thesaurus { broader, narrower }
+  Thesaurus { broader, narrower, pinned: Set() }
 }
 
 pub fn Thesaurus.size(self) -> Size { @broader.size }
@@ -55,6 +59,21 @@ pub fn Thesaurus.without(self, links: Set<Link>) -> Thesaurus {
   Thesaurus(@subjects().map(subject => {
     @broader[subject].filter(parent => not links.has(Link { subject, parent }))
   }))
+}
+
+// Returns the thesaurus in which each placed subject has only the link that it was given.
+pub fn Thesaurus.with_places(self, places: Places) -> Thesaurus {
+  var broader = copy @broader, pinned = Set<Subject>()
+  for subject, place in places {
+    if place is some(parent) {
+      broader[subject] = [parent]
+      pinned.add(subject)
+    } else {
+      broader[subject] = []
+    }
+  }
+
+  Thesaurus { ..Thesaurus(broader), pinned }
 }
 
 // Whether `routes` has just the subjects from which browsing finds a book with these tags, each

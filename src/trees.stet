@@ -179,10 +179,14 @@ pub fn Tree.routes_to(self, tags: [Subject]) -> Set<Subject> {
   routes
 }
 
-// Whether every link in the tree is one of the thesaurus's.
+// Whether every link in the tree is one of the thesaurus's, and no pinned subject's link is cut.
 pub fn Tree.follows(self, thesaurus: Thesaurus) -> Bool {
   @parents.size == thesaurus.size() and every at, parent in @parents {
-    if parent is some(chosen) { thesaurus.broader[at].has(chosen) } else { true }
+    if parent is some(chosen) {
+      thesaurus.broader[at].has(chosen)
+    } else {
+      not thesaurus.pinned.has(u32(at))
+    }
   }
 }
 

@@ -65,7 +65,8 @@ fn better_turns(
   better.sorted_by(at => losses[at]).map(at => turns[at])
 }
 
-// The top's old parents are all below it. Any subject on the way up from one can take its place.
+// The top's old parents are all below it. Any unplaced subject on the way up from one can take
+// over.
 fn turns_of(thesaurus: Thesaurus, tree: Tree, top: Subject) -> List<Turn> {
   claim every turn in result { turn.top == top and turn.goes_round(thesaurus, tree) }
 
@@ -73,7 +74,8 @@ fn turns_of(thesaurus: Thesaurus, tree: Tree, top: Subject) -> List<Turn> {
   for parent in thesaurus.broader[top] {
     if not tree.survives(parent) { continue }
     for new_top in tree.path_from(parent) {
-      if new_top != top { turns.push(Turn { top, parent, new_top }) }
+      if new_top == top or thesaurus.pinned.has(new_top) { continue }
+      turns.push(Turn { top, parent, new_top })
     }
   }
 

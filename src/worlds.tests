@@ -4,7 +4,13 @@ import ./thesaurus { Subject }
 import ./trees { Limit }
 
 pub data OldBook { tags: List<Subject>, limit: Limit }
-pub data World { broader: List<List<Subject>>, books: List<OldBook>, max_depth: Limit }
+
+pub data World {
+  broader: List<List<Subject>>,
+  books: List<OldBook>,
+  max_depth: Limit,
+  places: Map<Subject, Subject?> = Map(),
+}
 
 // Any subject may be above any other, or itself, and links and tags may repeat.
 pub fn World.small(seed: u64) -> World {
@@ -67,6 +73,28 @@ pub fn World.tree_with_shortcuts(seed: u64) -> World {
   world
 }
 
+// Places some subjects at the top or under any other that's above them, but never in a circle.
+pub fn World.with_places(take self, seed: u64) -> World {
+  var rng = random.new(~seed), placed = List.filled(@broader.size, List<Subject>())
+  rarity = 2 + rng.below(5)
+  for subject in @subjects() {
+    if rng.below(rarity) > 0 { continue }
+    higher = above(@broader, [subject]).keys().filter(it => not above(placed, [it]).has(subject))
+    parent = higher.get(rng.below(higher.size + 1))
+    @places[subject] = parent
+    placed[subject] = as_links([parent])[0]
+  }
+
+  self
+}
+
+// The links that tops and folding go by.
+pub fn World.placed_links(self) -> List<List<Subject>> {
+  @subjects().map(subject => {
+    if @places.get(subject) is some(parent) { as_links([parent])[0] } else { @broader[subject] }
+  })
+}
+
 fn some_subjects(edit rng: random.Rng, size: Int) -> List<Subject> {
   count = rng.below(4)
   List.filled_by(count, _ => u32(rng.below(size)))
@@ -95,8 +123,8 @@ pub fn as_links(parents: [Subject?]) -> List<List<Subject>> {
 }
 
 pub fn World.within_reach_of(self, tops: [Subject]) -> Set<Subject> {
+  links = @placed_links()
   Set.of(
-    @subjects()
-      .filter(subject => above(@broader, [subject], @max_depth - 1).any(at => tops.has(at)))
+    @subjects().filter(subject => above(links, [subject], @max_depth - 1).any(at => tops.has(at)))
   )
 }
