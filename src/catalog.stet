@@ -21,6 +21,7 @@ pub type Catalog {
     every tag in tags { @moved.tree.survives(tag) }
   }
 
+// Fails if a placed subject would be over the depth limit.
 pub fn Catalog.new(
   take terms: Terms,
   take records: Records,
@@ -28,12 +29,21 @@ pub fn Catalog.new(
   max_depth: Limit,
 ) -> Catalog {
   proved require every book in records.books { book.is_from(decisions.mended) }
-  claim identical(result.terms, old terms) and identical(result.records, old records)
+  claim if (old decisions).places.is_empty() { succeeds }
+  claim if succeeds {
+    identical(result.terms, old terms)
+      and identical(result.records, old records)
+      and identical(result.decisions, old decisions)
+  }
 
   // The rows are made from what `migrate` returned, so all of its claims apply to them.
-  claim identical(result.moved, migrate(result.decisions.mended, result.records.books, max_depth))
+  claim if succeeds {
+    placed = result.decisions.mended.with_places(result.decisions.places)
+    identical(result.moved, migrate(placed, result.records.books, max_depth))
+  }
 
-  moved = migrate(decisions.mended, records.books, max_depth)
+  moved = migrate(decisions.mended.with_places(decisions.places), records.books, max_depth)
+  decisions.refuse_folded_places(terms, moved.tree)
   effects = Effects.of(moved.tree, records.books, moved.new_tags, book => {
     decisions.given_routes(terms.thesaurus, book)
   })

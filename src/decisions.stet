@@ -2,17 +2,21 @@
 import unicode
 import ./books { Book }
 import ./input { Problem, Records, Row, Sheet, Terms, refuse_any }
-import ./thesaurus { Link, Subject, Thesaurus }
+import ./loops { loop_links }
+import ./thesaurus { Link, Places, Subject, Thesaurus }
+import ./trees { Tree }
 
-pub type Action = strike
+pub type Action = strike | place
 
 pub type Decisions {
   pub readonly strikes: Set<Link>,
+  pub readonly places: Places,
+  place_lines: Map<Subject, Int>,  // The first line that gives each place.
   pub readonly mended: Thesaurus,  // The thesaurus without its struck links.
 }
 
 pub fn Decisions.empty(given: Thesaurus) -> Decisions {
-  Decisions { strikes: Set(), mended: given }
+  Decisions { strikes: Set(), places: Map(), place_lines: Map(), mended: given }
 }
 
 // A row whose action and ids are known. `parent` is none if its cell is blank.
@@ -34,8 +38,15 @@ pub fn read_decisions(text: Str, terms: Terms) -> Decisions {
   }
 
   strikes = collect_strikes(listed, terms, edit problems)
+  mended = terms.thesaurus.without(strikes)
+  var decisions = Decisions { strikes, places: Map(), place_lines: Map(), mended }
+  for decision in listed {
+    if decision.action == :place { decisions.add_place(decision, terms, edit problems) }
+  }
+
   refuse_any(problems)
-  Decisions { strikes, mended: terms.thesaurus.without(strikes) }
+  decisions.refuse_circles(terms)
+  decisions
 }
 
 fn read_decision(
@@ -68,6 +79,52 @@ fn collect_strikes(listed: [Decision], terms: Terms, edit problems: List<Problem
   }
 
   strikes
+}
+
+fn Decisions.add_place(edit self, decision: Decision, terms: Terms, edit problems: List<Problem>) {
+  Decision { line, subject, parent, .. } = decision
+  id = terms.ids[subject]
+  first_line = @place_lines.get_or_insert(subject, line)
+  if @places.get(subject) is some(first) and first != parent {
+    problems.push(Problem {
+      line,
+      message: "\"{id}\" already has another place, on line {first_line}",
+    })
+  }
+
+  if parent is some(above) and not @mended.is_above(above, subject) {
+    problems.push(Problem { line, message: "\"{terms.ids[above]}\" isn't above \"{id}\"" })
+  }
+
+  if not @places.has(subject) { @places[subject] = parent }
+}
+
+fn Decisions.refuse_circles(self, terms: Terms) {
+  var links = List.filled(@mended.size(), List<Subject>())
+  for subject, place in @places {
+    if place is some(parent) { links[subject].push(parent) }
+  }
+
+  refuse_any(loop_links(Thesaurus(links)).map(link => {
+    @place_problem(link.subject, terms, "is in a circle of places")
+  }))
+}
+
+// How deep a place is can depend on the books, which choose the top of a loop that's above it.
+pub fn Decisions.refuse_folded_places(self, terms: Terms, tree: Tree) {
+  folded = @places.keys().filter(subject => not tree.survives(subject))
+  refuse_any(folded.map(subject => {
+    @place_problem(
+      subject,
+      terms,
+      "would have depth {tree.depths[subject]}, over the limit of {tree.max_depth}",
+    )
+  }))
+}
+
+fn Decisions.place_problem(self, subject: Subject, terms: Terms, fault: Str) -> Problem {
+  line = @place_lines.get(subject) else panic("every place has a line")
+  Problem { line, message: "\"{terms.ids[subject]}\" {fault}" }
 }
 
 // Leaves each book the routes that need no struck link.

@@ -50,7 +50,10 @@ fn run(options: Options) {
   }
 
   decided.mend(edit records)
-  catalog = Catalog(terms, records, decided, options.max_depth)
+  catalog = Catalog(terms, records, decided, options.max_depth) catch invalid {
+    fail refuse(options.decisions else panic("only a decision can be refused here"), invalid)
+  }
+
   output.save(catalog, options.out.path()) catch e {
     complain("can't save the results in {options.out.text()}: {e}")
     fail Stopped { exit_code: exit_not_saved }
@@ -67,10 +70,12 @@ fn load<T: Owned>(file: cli.File, parse: fn(Str) -> T fails input.Invalid) -> T 
     fail Stopped { exit_code: exit_unreadable }
   }
 
-  parse(text) catch invalid {
-    for problem in invalid.problems { complain("{file.text()}:{problem.line}: {problem.message}") }
-    fail Stopped { exit_code: exit_invalid_input }
-  }
+  parse(text) catch invalid { fail refuse(file, invalid) }
+}
+
+fn refuse(file: cli.File, invalid: input.Invalid) -> Stopped {
+  for problem in invalid.problems { complain("{file.text()}:{problem.line}: {problem.message}") }
+  Stopped { exit_code: exit_invalid_input }
 }
 
 fn complain(message: Str) { io.print_error("subject-tree: {message}") }

@@ -243,3 +243,124 @@ test "a file with no decisions still adds its lines to the summary" with scenari
     expect summary.ends_with("\n  lost to struck links: 0\n")
   })
 }
+
+fn write_therapy_catalog() {
+  write_file(
+    "web.csv",
+    "id,broader\narts,\nmusic,arts\nmedicine,\ntherapy,medicine\npsychology,\n"
+      + "music-therapy,music|therapy|psychology\ndrum-circles,music-therapy\n",
+  )
+  write_file(
+    "books.csv",
+    "id,subjects,tag_limit\nb1,music-therapy,\nb2,drum-circles,\n"
+      + "b3,music-therapy,2\nb4,therapy,\n",
+  )
+}
+
+test "a placed subject's old links still give routes and cross-references" with scenarios {
+  with_tool(() => {
+    write_therapy_catalog()
+    expect run_with_decisions("place,music-therapy,therapy\n", 3, 3).stdout == """
+      Subjects: 6 in the tree, 1 folded
+      Loops broken: 0
+      Decisions: 0 struck, 1 placed
+      Books: 4 in all, 3 with added tags, 2 with lost routes
+      Tags added: 5
+      Routes: 21 before, 19 after
+        gained: 0
+        kept by added tags: 8
+        lost to the depth limit: 1
+        lost to tag limits: 1
+        lost to struck links: 0
+
+      """
+    expect read_file("new/cross_references.csv") == """
+      from,from_name,kind,to,to_name
+      music,music,see also,music-therapy,music-therapy
+      psychology,psychology,see also,music-therapy,music-therapy
+      drum-circles,drum-circles,see,music-therapy,music-therapy
+
+      """
+  })
+}
+
+test "a place further up saves a subject from folding" with scenarios {
+  with_tool(() => {
+    write_therapy_catalog()
+    write_file(
+      "d.csv",
+      "Action,id,broader,note\n Place ,drum-circles,music,save it\n"
+        + "place,music-therapy,therapy,\nplace,music-therapy,therapy,said twice\n",
+    )
+    limits = "--max-depth 3 --max-tags 4"
+    expect run_command("web.csv books.csv {limits} --decisions d.csv --out new").stdout == """
+      Subjects: 7 in the tree, 0 folded
+      Loops broken: 0
+      Decisions: 0 struck, 2 placed
+      Books: 4 in all, 3 with added tags, 1 with lost routes
+      Tags added: 5
+      Routes: 21 before, 20 after
+        gained: 0
+        kept by added tags: 9
+        lost to the depth limit: 0
+        lost to tag limits: 1
+        lost to struck links: 0
+
+      """
+  })
+}
+
+test "a place can close a loop, whose top is then an unplaced subject" with scenarios {
+  with_tool(() => {
+    write_file(
+      "web.csv",
+      "id,broader\narts,\nmusic,arts\nrhythm,music|meter\nmeter,rhythm\njazz,music\n",
+    )
+    write_file("books.csv", "id,subjects,tag_limit\nb1,rhythm,\nb2,jazz,\nb3,jazz,1\n")
+    expect run_with_decisions("place,rhythm,meter\nplace,jazz,\n", max_depth: 3).stdout == """
+      Subjects: 5 in the tree, 0 folded
+      Loops broken: 1
+      Decisions: 0 struck, 2 placed
+      Books: 3 in all, 2 with added tags, 1 with lost routes
+      Tags added: 2
+      Routes: 10 before, 8 after
+        gained: 0
+        kept by added tags: 4
+        lost to the depth limit: 0
+        lost to tag limits: 2
+        lost to struck links: 0
+
+      """
+    expect read_file("new/tree.csv") is some(tree)
+      and tree.ends_with("meter,meter,,1\nrhythm,rhythm,meter,2\njazz,jazz,,1\n")
+  })
+}
+
+test "each place that's over the depth limit is refused, with its depth" with scenarios {
+  with_tool(() => {
+    write_therapy_catalog()
+    rows = "place,music-therapy,therapy\nplace,drum-circles,music-therapy\n"
+    expect run_with_decisions(rows, 3, 3) == CommandResult {
+      exit_code: 1,
+      stderr: "subject-tree: d.csv:3: \"drum-circles\" would have depth 4, over the limit of 3\n",
+    }
+
+    expect run_with_decisions(rows, 2, 3).stderr == """
+      subject-tree: d.csv:2: "music-therapy" would have depth 3, over the limit of 2
+      subject-tree: d.csv:3: "drum-circles" would have depth 4, over the limit of 2
+
+      """
+    expect read_file("new/tree.csv") is none
+  })
+}
+
+test "a place that a later strike cuts off is refused" with scenarios {
+  with_tool(() => {
+    write_therapy_catalog()
+    expect run_with_decisions("place,drum-circles,arts\nstrike,music-therapy,music\n", 3, 3)
+      == CommandResult {
+        exit_code: 1,
+        stderr: "subject-tree: d.csv:2: \"arts\" isn't above \"drum-circles\"\n",
+      }
+  })
+}

@@ -81,7 +81,7 @@ pub fn summary(catalog: Catalog, shows_decisions: Bool) -> List<Text> {
   ]
 
   if shows_decisions {
-    lines.insert(2, "Decisions: {decisions.strikes.size} struck, 0 placed")
+    lines.insert(2, "Decisions: {decisions.strikes.size} struck, {decisions.places.size} placed")
     lines.push("  lost to struck links: {effects.routes_lost_to(moved.tree, :struck_link)}")
   }
 

@@ -144,6 +144,11 @@ pub fn Thesaurus.routes_to(self, tags: [Subject]) -> List<Subject> {
   routes
 }
 
+// Whether `other` is another subject from which browsing finds this one, at any distance.
+pub fn Thesaurus.is_above(self, other: Subject, subject: Subject) -> Bool {
+  other != subject and (@broader[subject].has(other) or @routes_to([subject]).has(other))
+}
+
 // Returns the tops, and then each level below them. A subject goes by its shortest way down.
 pub fn Thesaurus.levels_from(self, tops: [Subject], max_depth: Int) -> List<List<Subject>> {
   claim @are_levels(tops, result)
