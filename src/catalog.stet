@@ -1,5 +1,5 @@
-// The rows of the files that the new catalog loads.
-import ./decisions { Decisions }
+// The rows of the files that the new catalog loads, and of the one that a later run does.
+import ./decisions { Action, Decisions }
 import ./effects { Effects }
 import ./input { Records, Terms, id_separator }
 import ./migration { Migration, migrate }
@@ -97,6 +97,17 @@ fn Catalog.tree_row(self, subject: Subject) -> List<Text> {
 
   parent = @terms.id_or_blank(@moved.tree.parents[subject])
   [@terms.ids[subject], @terms.names[subject], parent, "{@moved.tree.depths[subject]}"]
+}
+
+// The rows of freeze.csv, below its header. They're the decisions that would give this tree again.
+pub fn Catalog.freeze_rows(self) -> List<List<Text>> {
+  struck = @terms.thesaurus.links().filter(link => @decisions.strikes.has(link))
+  struck.map(link => @decision_row(:strike, link.subject, link.parent))
+    + outline(@moved.tree).map(it => @decision_row(:place, it, @moved.tree.parents[it]))
+}
+
+fn Catalog.decision_row(self, action: Action, subject: Subject, parent: Subject?) -> List<Text> {
+  [action.name, @terms.ids[subject], @terms.id_or_blank(parent), @terms.names[subject]]
 }
 
 // Whether splitting the cell gives back just these tags' ids, in order.

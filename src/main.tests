@@ -364,3 +364,64 @@ test "a place that a later strike cuts off is refused" with scenarios {
       }
   })
 }
+
+test "freeze.csv has the strikes in the thesaurus's order, then the tree, unescaped"
+    with scenarios {
+  with_tool(() => {
+    write_file("web.csv", "id,name,broader\ndrums,=D,music|-x|art\nmusic,M,art\nart,A,\n-x,X,\n")
+    rows = "strike,music,art\nstrike,drums,art\nstrike,drums,music\nstrike,drums,art\n"
+    expect run_with_decisions(rows).exit_code == 0
+    expect read_file("new/freeze.csv") == """
+      action,id,broader,name
+      strike,drums,music,=D
+      strike,drums,art,=D
+      strike,music,art,M
+      place,music,,M
+      place,art,,A
+      place,-x,,X
+      place,drums,-x,=D
+
+      """
+  })
+}
+
+test "a frozen tree stays as it is when new books would move a subject" with scenarios {
+  with_tool(() => {
+    write_file("web.csv", "id,broader\nmusic,\nmedicine,\nmusic-therapy,music|medicine\n")
+    first = "id,subjects,tag_limit\nb1,music-therapy|music,\n"
+    write_file("books.csv", first)
+    write_file("later.csv", "{first}b2,music-therapy|medicine,\nb3,music-therapy|medicine,\n")
+    expect run_command("web.csv books.csv --max-depth 2 --max-tags 3 --out out").stdout == """
+      Subjects: 3 in the tree, 0 folded
+      Loops broken: 0
+      Books: 1 in all, 0 with added tags, 0 with lost routes
+      Tags added: 0
+      Routes: 3 before, 3 after
+        gained: 0
+        kept by added tags: 0
+        lost to the depth limit: 0
+        lost to tag limits: 0
+
+      """
+
+    later = "web.csv later.csv --max-depth 2 --max-tags 3"
+    expect run_command("{later} --decisions out/freeze.csv --out again").stdout == """
+      Subjects: 3 in the tree, 0 folded
+      Loops broken: 0
+      Decisions: 0 struck, 3 placed
+      Books: 3 in all, 2 with added tags, 0 with lost routes
+      Tags added: 2
+      Routes: 9 before, 9 after
+        gained: 0
+        kept by added tags: 2
+        lost to the depth limit: 0
+        lost to tag limits: 0
+        lost to struck links: 0
+
+      """
+    expect read_file("again/tree.csv") == read_file("out/tree.csv")
+
+    expect run_command("{later} --out unfrozen").exit_code == 0
+    expect read_file("unfrozen/tree.csv") != read_file("out/tree.csv")
+  })
+}

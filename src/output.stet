@@ -6,11 +6,12 @@ import ./catalog { Catalog }
 import ./reports { browsing_rows, loop_rows, loss_rows }
 
 // A report is opened in a spreadsheet, so its cells are escaped to keep them from running as
-// formulas. The other files are loaded by the catalog, and have to be exact.
+// formulas. The other files are loaded by the catalog or a later run, and have to be exact.
 table OutputFile   | is_report: Bool {
   tree             | false
   cross_references | false
   books            | false
+  freeze           | false
   browsing         | true
   lost_routes      | true
   loops            | true
@@ -18,6 +19,7 @@ table OutputFile   | is_report: Bool {
 
 const tree_header: List<Text> = ["id", "name", "parent", "depth"]
 const references_header: List<Text> = ["from", "from_name", "kind", "to", "to_name"]
+const freeze_header: List<Text> = ["action", "id", "broader", "name"]
 const chunk_bytes = 1 << 16
 
 // It never replaces a folder that has anything in it, so it can't overwrite an input.
@@ -36,7 +38,7 @@ pub fn save(catalog: Catalog, folder: Path) {
 }
 
 fn OutputFile.write<E>(self, catalog: Catalog, add: fn([u8]) fails E) {
-  // Each file that the catalog loads gets its header and then all of its rows, unescaped.
+  // Each file that's loaded gets its header and then all of its rows, unescaped.
   claim before csv.Writer.write_row(writer, cells) {
     done = csv.Writer.write_row.calls.size
     match self {
@@ -51,6 +53,8 @@ fn OutputFile.write<E>(self, catalog: Catalog, add: fn([u8]) fails E) {
         } else {
           cells == catalog.book_row(done - 1)
         }
+      :freeze => not writer.escapes_formulas()
+        and ([freeze_header] + catalog.freeze_rows()).get(done) == cells
       else => true
     }
   }
@@ -61,6 +65,7 @@ fn OutputFile.write<E>(self, catalog: Catalog, add: fn([u8]) fails E) {
       :tree => rows == catalog.tree_rows().size
       :cross_references => rows == catalog.reference_rows().size
       :books => rows == catalog.records.sheet.rows.size
+      :freeze => rows == catalog.freeze_rows().size
       else => true
     }
   }
@@ -92,6 +97,10 @@ fn OutputFile.rows<E>(self, catalog: Catalog, add_row: fn([Text]) fails E) {
     :books => {
       add_row(catalog.records.sheet.header.cells)
       for at in 0..catalog.records.books.size { add_row(catalog.book_row(at)) }
+    }
+    :freeze => {
+      add_row(freeze_header)
+      for row in catalog.freeze_rows() { add_row(row) }
     }
     :browsing => browsing_rows(catalog, add_row)
     :lost_routes => loss_rows(catalog, add_row)

@@ -54,6 +54,11 @@ pub fn Thesaurus.size(self) -> Size { @broader.size }
 
 pub fn Thesaurus.subjects(self) -> List<Subject> { List.filled_by(@size(), at => u32(at)) }
 
+// Returns every link, in the file's order.
+pub fn Thesaurus.links(self) -> List<Link> {
+  @subjects().flat_map(subject => @broader[subject].map(parent => Link { subject, parent }))
+}
+
 // Returns the thesaurus as it would be if it had never had these links.
 pub fn Thesaurus.without(self, links: Set<Link>) -> Thesaurus {
   Thesaurus(@subjects().map(subject => {
