@@ -1,10 +1,11 @@
 // Runs the real main on random catalogs with awkward ids, and checks the rules from its files
 // alone.
 import csv
+import random
 import server/scenarios { read_file, run_command, write_file }
 import ./main as tool
 import ./thesaurus { Subject }
-import ./worlds { World, above }
+import ./worlds { OldBook, World, above }
 
 const awkward: List<Text> = ["plain", "a,b", "say \"so\"", "two\nlines", "Música", "a\r\nb; c"]
 
@@ -34,8 +35,8 @@ fn World.write_files(self) {
   write_file("books.csv", as_csv(records))
 }
 
-fn saved_rows(name: Str) -> List<List<Text>> {
-  text = read_file("new/{name}.csv") else panic("a file is missing")
+fn saved_rows(name: Str, folder: Str = "new") -> List<List<Text>> {
+  text = read_file("{folder}/{name}.csv") else panic("a file is missing")
   csv.rows(text, ',')[1..]
 }
 
@@ -49,6 +50,7 @@ data Loaded {
 fn Loaded.survives(self, subject: Subject) -> Bool { @leads_to.get(subject) == subject }
 
 fn Loaded.load_tree(edit self, world: World) {
+  links = world.placed_links()
   var tops = List<Subject>()
   for row in saved_rows("tree") {
     subject = world.subject_of(row[0])
@@ -56,7 +58,7 @@ fn Loaded.load_tree(edit self, world: World) {
       tops.push(subject)
     } else {
       parent = world.subject_of(row[2])
-      expect @survives(parent) and world.broader[subject].has(parent)
+      expect @survives(parent) and links[subject].has(parent)
       @links[subject].push(parent)
     }
 
@@ -66,7 +68,10 @@ fn Loaded.load_tree(edit self, world: World) {
   }
 
   expect Set.of(@leads_to.keys()) == world.within_reach_of(tops)
-  expect tops.all(top => above(world.broader, [top]).count(other => tops.has(other)) == 1)
+  expect tops.all(top => above(links, [top]).count(other => tops.has(other)) == 1)
+  for subject, _ in world.places {
+    expect @survives(subject) and @links[subject] == links[subject]
+  }
 }
 
 fn Loaded.load_references(edit self, world: World) {
@@ -116,13 +121,16 @@ fn Loaded.load_books(edit self, world: World) {
   expect @tags.size == world.books.size
 }
 
-fn Loaded.check_losses(self, world: World) {
-  before = world.books.map(book => above(world.broader, book.tags))
+fn Loaded.check_losses(self, given: World, world: World) {
+  before = world.books.map(book => above(given.broader, book.tags))
+  unstruck = world.books.map(book => above(world.broader, book.tags))
   after = @tags.map(tags => above(@links, tags))
-  var losses = List<Text>()
+  var losses = List<Text>(), causes = List.filled(world.broader.size, Set<Text>())
   for at, routes in before {
     for subject in routes.difference(after[at]) {
-      cause = if @survives(subject) { "tag limit" } else { "depth limit" }
+      limit = if @survives(subject) { "tag limit" } else { "depth limit" }
+      cause = if unstruck[at].has(subject) { limit } else { "struck link" }
+      causes[subject].add(cause)
       losses.push("b{at} {id_of(subject)} {cause}")
     }
   }
@@ -132,13 +140,14 @@ fn Loaded.check_losses(self, world: World) {
 
   counts = world.subjects().map(subject => {
     (was, now) = (before.count(it => it.has(subject)), after.count(it => it.has(subject)))
-    "{id_of(subject)} '={subject} {was} {now} 0 {was - now}"
+    lost_to = causes[subject].keys().sorted_by(cause => cause != "struck link").join("|")
+    "{id_of(subject)} '={subject} {was} {now} 0 {was - now} {lost_to}"
   })
 
-  expect saved_rows("browsing").map(row => row[..6].join(" ")) == counts
+  expect saved_rows("browsing").map(row => row[..7].join(" ")) == counts
 }
 
-fn World.check_loops(self) {
+fn World.check_loops(self, mended: World) {
   var looped = Set<(Subject, Subject)>()
   for subject in @subjects() {
     for parent in @broader[subject] {
@@ -148,20 +157,120 @@ fn World.check_loops(self) {
 
   reported = saved_rows("loops").map(row => (@subject_of(row[1]), @subject_of(row[3])))
   expect reported.sorted() == looped.keys().sorted()
+  for at, row in saved_rows("loops") {
+    (subject, parent) = reported[at]
+    expect (row[5] == "struck") == not mended.broader[subject].has(parent)
+  }
+}
+
+// `world` is the `given` one, with its strikes and places.
+fn check_files(given: World, world: World) {
+  var loaded = Loaded { links: List.filled(world.broader.size, List<Subject>()) }
+  loaded.load_tree(world)
+  loaded.load_references(world)
+  loaded.load_books(world)
+  loaded.check_losses(given, world)
+  given.check_loops(world)
+  expect saved_rows("freeze")
+    == given.strike_rows(world) + saved_rows("tree").map(row => ["place", row[0], row[2], row[1]])
+}
+
+fn World.strike_rows(self, mended: World) -> List<List<Text>> {
+  var rows = List<List<Text>>()
+  for at, parents in @broader {
+    for parent in Set.of(parents).difference(Set.of(mended.broader[at])) {
+      rows.push(["strike", id_of(u32(at)), id_of(parent), "={at}"])
+    }
+  }
+
+  rows
+}
+
+fn World.command(self, options: Str) -> Text {
+  "web.csv books.csv --max-depth {@max_depth} --max-tags 1 {options}"
 }
 
 test "the saved files keep the rules" (seed: u64, is_large: Bool) with scenarios {
   world = if is_large { World.large(seed) } else { World.small(seed) }
   scenarios.run(tool.main, autostart: false, () => {
     world.write_files()
-    command = "web.csv books.csv --max-depth {world.max_depth} --max-tags 1 --out new"
-    expect run_command(command).exit_code == 0
+    expect run_command(world.command("--out new")).exit_code == 0
+    check_files(world, world)
+  })
+}
 
-    var loaded = Loaded { links: List.filled(world.broader.size, List<Subject>()) }
-    loaded.load_tree(world)
-    loaded.load_references(world)
-    loaded.load_books(world)
-    loaded.check_losses(world)
-    world.check_loops()
+// The rows come in any order, and some of them twice.
+fn World.write_decisions(self, given: World, seed: u64) {
+  var rng = random.new(seed), rows = given.strike_rows(self)
+  for subject, _ in @places {
+    rows.push(["place", id_of(subject), cell_of(@placed_links()[subject]), ""])
+  }
+
+  rows.append(rows.filter(_ => rng.below(4) == 0))
+  rng.shuffle(edit rows)
+  rows.insert(0, ["action", "id", "broader", "note"])
+  write_file("d.csv", as_csv(rows))
+}
+
+// Returns the subject that a message refuses, and checks that it could have had that depth.
+fn World.too_deep(self, message: Str) -> Subject {
+  (before, some(after)) =
+    message.cut_text("\" would have depth ") else panic("it's another problem")
+  subject = u32(before.cut_last(' ').1?.to_int() else panic("an id ends with its number"))
+  depth = after.cut(',').0.to_int() else panic("the depth is missing")
+  links = @placed_links()
+  (within, nearer) = (above(links, [subject], depth - 1), above(links, [subject], depth - 2))
+  expect @places.has(subject) and depth > @max_depth
+  expect nearer.all(it => not links[it].is_empty())
+  expect within.difference(nearer)
+    .any(top => above(links, [top]).all(it => above(links, [it]).has(top)))
+  subject
+}
+
+// Runs it with random decisions, and withdraws the places that are too deep until it succeeds.
+fn World.run_decided(self, seed: u64) -> World {
+  var world = @with_strikes(seed).with_places(seed)
+  @write_files()
+  loop {
+    world.write_decisions(self, seed)
+    run = run_command(world.command("--decisions d.csv --out new"))
+    if run.exit_code == 0 { return world }
+    expect run.exit_code == 1 and read_file("new/tree.csv") is none
+    refused = run.stderr.split_text("subject-tree: ")[1..].map(message => world.too_deep(message))
+    expect not refused.is_empty()
+    for subject in refused { _ = world.places.swap_remove(subject) }
+  }
+}
+
+test "the saved files obey the decisions" (seed: u64, is_large: Bool) with scenarios {
+  given = if is_large { World.large(seed) } else { World.small(seed) }
+  scenarios.run(tool.main, autostart: false, () => check_files(given, given.run_decided(seed)))
+}
+
+test "it's as if the thesaurus never had a struck link" (seed: u64, is_large: Bool) with scenarios {
+  given = if is_large { World.large(seed) } else { World.small(seed) }
+  scenarios.run(tool.main, autostart: false, () => {
+    world = given.run_decided(seed)
+    world.write_files()
+    world.write_decisions(world, seed +% 1)
+    expect run_command(world.command("--decisions d.csv --out never")).exit_code == 0
+    for name in ["tree", "cross_references", "books"] {
+      expect saved_rows(name, "never") == saved_rows(name)
+    }
+  })
+}
+
+test "freeze.csv gives the same tree for any books" (seed: u64, is_large: Bool) with scenarios {
+  given = if is_large { World.large(seed) } else { World.small(seed) }
+  scenarios.run(tool.main, autostart: false, () => {
+    _ = given.run_decided(seed)
+    books = World.large(~seed).books.map(book => {
+      OldBook { ..book, tags: book.tags.map(tag => u32(tag % given.broader.size)) }
+    })
+
+    World { ..given, books }.write_files()
+    expect run_command(given.command("--decisions new/freeze.csv --out again")).exit_code == 0
+    expect read_file("again/tree.csv") == read_file("new/tree.csv")
+    expect read_file("again/freeze.csv") == read_file("new/freeze.csv")
   })
 }

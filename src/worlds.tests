@@ -73,6 +73,19 @@ pub fn World.tree_with_shortcuts(seed: u64) -> World {
   world
 }
 
+// Leaves out some of the links.
+pub fn World.with_strikes(take self, seed: u64) -> World {
+  var rng = random.new(seed +% 1)
+  rarity = 2 + rng.below(12)
+  for edit parents in @broader {
+    for parent in Set.of(parents) {
+      if rng.below(rarity) == 0 { parents.retain(it => it != parent) }
+    }
+  }
+
+  self
+}
+
 // Places some subjects at the top or under any other that's above them, but never in a circle.
 pub fn World.with_places(take self, seed: u64) -> World {
   var rng = random.new(~seed), placed = List.filled(@broader.size, List<Subject>())
