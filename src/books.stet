@@ -21,6 +21,14 @@ pub spec fn Book.is_from(self, thesaurus: Thesaurus) -> Bool {
   thesaurus.are_routes(@tags, @routes)
 }
 
+// Whether the routes have the book's tags and all that's above them, each once. They may have more,
+// which the book has through the old links of subjects that have since been placed.
+pub spec fn Book.fits(self, thesaurus: Thesaurus) -> Bool {
+  @routes.all_distinct(route => route)
+    and (every tag in @tags { @routes.has(tag) })
+    and thesaurus.has_all_broader(@routes)
+}
+
 // Whether each tag is a surviving subject from which the book was found.
 pub spec fn Book.may_have(self, tree: Tree, tags: [Subject]) -> Bool {
   every tag in tags { tree.survives(tag) and @routes.has(tag) }

@@ -14,8 +14,15 @@ pub type Decisions {
   place_lines: Map<Subject, Int>,  // The first line that gives each place.
   pub readonly mended: Thesaurus,  // The thesaurus without its struck links.
 }
+  claim @mended.allows(@places)
+
+pub spec fn Decisions.are_for(self, given: Thesaurus) -> Bool {
+  @mended.is_without(given, @strikes)
+}
 
 pub fn Decisions.empty(given: Thesaurus) -> Decisions {
+  claim result.are_for(given) and result.strikes.is_empty() and result.places.is_empty()
+
   Decisions { strikes: Set(), places: Map(), place_lines: Map(), mended: given }
 }
 
@@ -24,27 +31,79 @@ data Decision { line: Int, action: Action, subject: Subject, parent: Subject? }
 
 data Columns { action: Size, id: Size, broader: Size }
 
-pub fn read_decisions(text: Str, terms: Terms) -> Decisions {
-  sheet = Sheet.read(text)
-  columns = Columns {
+fn Columns.of(sheet: Sheet) -> Columns {
+  Columns {
     action: sheet.required_column("action"),
     id: sheet.required_column("id"),
     broader: sheet.required_column("broader"),
   }
+}
 
+// Whether the row's cells name this decision's action and subjects.
+spec fn Columns.name(self, row: Row, terms: Terms, decision: Decision) -> Bool {
+  max(@action, max(@id, @broader)) < row.cells.size
+    and Action.from_name(unicode.trim(row.cells[@action]).lower_ascii()) == decision.action
+    and terms.ids.get(decision.subject) == unicode.trim(row.cells[@id])
+    and if decision.parent is some(parent) {
+      terms.ids.get(parent) == unicode.trim(row.cells[@broader])
+    } else {
+      unicode.trim(row.cells[@broader]).is_empty()
+    }
+}
+
+spec fn Columns.spell(self, rows: [Row], terms: Terms, listed: [Decision]) -> Bool {
+  listed.size == rows.size and every at, row in rows { @name(row, terms, listed[at]) }
+}
+
+spec fn are_strikes(strikes: Set<Link>, listed: [Decision]) -> Bool {
+  (every it in listed {
+    if it.action == :strike {
+      it.parent is some(parent) and strikes.has(Link { subject: it.subject, parent })
+    }
+  })
+    and every link in strikes {
+      any it in listed {
+        it.action == :strike and it.subject == link.subject and it.parent == link.parent
+      }
+    }
+}
+
+spec fn are_places(places: Places, listed: [Decision]) -> Bool {
+  (every it in listed {
+    if it.action == :place { places.get(it.subject) is some(place) and place == it.parent }
+  })
+    and every subject, _ in places {
+      any it in listed { it.action == :place and it.subject == subject }
+    }
+}
+
+pub fn read_decisions(text: Str, terms: Terms) -> Decisions {
+  claim if succeeds { result.are_for(terms.thesaurus) }
+
+  // The strikes and the places are just those that the rows give.
+  claim if succeeds and Sheet.read(text) returns file and Columns.of(file) returns found {
+    any listed: List<Decision> {
+      found.spell(file.rows, terms, listed)
+        and are_strikes(result.strikes, listed)
+        and are_places(result.places, listed)
+    }
+  }
+
+  sheet = Sheet.read(text)
+  columns = Columns.of(sheet)
   var problems = List<Problem>(), listed = List<Decision>()
-  for row in sheet.rows {
+  for at, row in sheet.rows {
+    invariant if problems.is_empty() { columns.spell(sheet.rows[..at], terms, listed) }
+
     if read_decision(row, columns, terms, edit problems) is some(decision) { listed.push(decision) }
   }
 
   strikes = collect_strikes(listed, terms, edit problems)
   mended = terms.thesaurus.without(strikes)
-  var decisions = Decisions { strikes, places: Map(), place_lines: Map(), mended }
-  for decision in listed {
-    if decision.action == :place { decisions.add_place(decision, terms, edit problems) }
-  }
-
+  (places, place_lines) = collect_places(listed, terms, mended, edit problems)
   refuse_any(problems)
+
+  decisions = Decisions { strikes, places, place_lines, mended }
   decisions.refuse_circles(terms)
   decisions
 }
@@ -55,6 +114,10 @@ fn read_decision(
   terms: Terms,
   edit problems: List<Problem>,
 ) -> Decision? {
+  claim if problems.is_empty() {
+    (old problems).is_empty() and result is some(decision) and columns.name(row, terms, decision)
+  }
+
   word = unicode.trim(row.cells[columns.action])
   action = Action.from_name(word.lower_ascii())
   if action is none { problems.push(row.problem("there's no action \"{word}\"")) }
@@ -67,8 +130,15 @@ fn read_decision(
 }
 
 fn collect_strikes(listed: [Decision], terms: Terms, edit problems: List<Problem>) -> Set<Link> {
+  claim if problems.is_empty() { (old problems).is_empty() and are_strikes(result, listed) }
+
   var strikes = Set<Link>()
-  for Decision { line, action, subject, parent } in listed {
+  for at, decision in listed {
+    invariant if problems.is_empty() {
+      (old problems).is_empty() and are_strikes(strikes, listed[..at])
+    }
+
+    Decision { line, action, subject, parent } = decision
     if action != :strike { continue }
     if parent is some(above) and terms.thesaurus.broader[subject].has(above) {
       strikes.add(Link { subject, parent: above })
@@ -81,22 +151,39 @@ fn collect_strikes(listed: [Decision], terms: Terms, edit problems: List<Problem
   strikes
 }
 
-fn Decisions.add_place(edit self, decision: Decision, terms: Terms, edit problems: List<Problem>) {
-  Decision { line, subject, parent, .. } = decision
-  id = terms.ids[subject]
-  first_line = @place_lines.get_or_insert(subject, line)
-  if @places.get(subject) is some(first) and first != parent {
-    problems.push(Problem {
-      line,
-      message: "\"{id}\" already has another place, on line {first_line}",
-    })
+// Returns the places, and the first line that gives each.
+fn collect_places(
+  listed: [Decision],
+  terms: Terms,
+  mended: Thesaurus,
+  edit problems: List<Problem>,
+) -> (Places, Map<Subject, Int>) {
+  proved require mended.size() == terms.ids.size
+  claim if problems.is_empty() {
+    (old problems).is_empty() and are_places(result.0, listed) and mended.allows(result.0)
   }
 
-  if parent is some(above) and not @mended.is_above(above, subject) {
-    problems.push(Problem { line, message: "\"{terms.ids[above]}\" isn't above \"{id}\"" })
+  var places: Places = Map(), lines = Map<Subject, Int>()
+  for at, decision in listed {
+    invariant if problems.is_empty() {
+      (old problems).is_empty() and are_places(places, listed[..at]) and mended.allows(places)
+    }
+
+    Decision { line, action, subject, parent } = decision
+    if action != :place { continue }
+    id = terms.ids[subject]
+    first_line = lines.get_or_insert(subject, line)
+    if places.get_or_insert(subject, parent) != parent {
+      message = "\"{id}\" already has another place, on line {first_line}"
+      problems.push(Problem { line, message })
+    }
+
+    if parent is some(above) and not mended.is_above(above, subject) {
+      problems.push(Problem { line, message: "\"{terms.ids[above]}\" isn't above \"{id}\"" })
+    }
   }
 
-  if not @places.has(subject) { @places[subject] = parent }
+  (places, lines)
 }
 
 fn Decisions.refuse_circles(self, terms: Terms) {
@@ -112,6 +199,8 @@ fn Decisions.refuse_circles(self, terms: Terms) {
 
 // How deep a place is can depend on the books, which choose the top of a loop that's above it.
 pub fn Decisions.refuse_folded_places(self, terms: Terms, tree: Tree) {
+  claim succeeds == every subject, _ in @places { tree.survives(subject) }
+
   folded = @places.keys().filter(subject => not tree.survives(subject))
   refuse_any(folded.map(subject => {
     @place_problem(
@@ -129,6 +218,13 @@ fn Decisions.place_problem(self, subject: Subject, terms: Terms, fault: Str) -> 
 
 // Leaves each book the routes that need no struck link.
 pub fn Decisions.mend(self, edit records: Records) {
+  claim records.has_same_rows(old records)
+  claim every given: Thesaurus {
+    if @are_for(given) and (every book in (old records).books { book.is_from(given) }) {
+      every book in records.books { book.is_from(@mended) }
+    }
+  }
+
   if not @strikes.is_empty() { records.reroute(@mended) }
 }
 

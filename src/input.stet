@@ -161,6 +161,12 @@ pub fn read_records(text: Str, terms: Terms, usual_limit: Limit) -> Records {
 
 // Returns the subject with this id, or else adds a problem with the row.
 pub fn Terms.look_up(self, id: Str, row: Row, edit problems: List<Problem>) -> Subject? {
+  claim if result is some(found) {
+    @ids.get(found) == id and problems == old problems
+  } else {
+    not problems.is_empty()
+  }
+
   subject = @by_id.get(id) else {
     problems.push(row.unknown_subject(id))
     return none
@@ -175,7 +181,19 @@ pub fn Terms.id_or_blank(self, subject: Subject?) -> Str {
 
 // Gives each book the routes that it has in this thesaurus.
 pub fn Records.reroute(edit self, thesaurus: Thesaurus) {
+  claim @has_same_rows(old self) and every book in @books { book.is_from(thesaurus) }
+
   for edit book in @books { book = Book(thesaurus, book.tags, book.tag_limit) }
+}
+
+// Whether they differ only in their books' routes.
+pub spec fn Records.has_same_rows(self, other: Records) -> Bool {
+  @ids == other.ids
+    and identical(@sheet, other.sheet)
+    and @subjects_column == other.subjects_column
+    and every at, book in @books {
+      book.tags == other.books[at].tags and book.tag_limit == other.books[at].tag_limit
+    }
 }
 
 pub fn refuse_any(problems: [Problem]) {

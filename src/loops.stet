@@ -48,7 +48,7 @@ pub fn loop_links(thesaurus: Thesaurus) -> List<LoopLink> {
 
 // Returns the subjects that have nothing above them, and one from each loop that has no way out.
 pub fn choose_tops(thesaurus: Thesaurus, books: [Book], max_depth: Limit) -> List<Subject> {
-  claim are_tops(thesaurus, result)
+  claim are_tops(thesaurus, result) and every top in result { not thesaurus.pinned.has(top) }
 
   entering = count_entering(thesaurus, Loops.of(thesaurus), books)
   firsts = first_tops(thesaurus)
@@ -79,7 +79,9 @@ fn is_alone(thesaurus: Thesaurus, top: Subject) -> Bool {
 // books come into it. There's always one, since a circle of places is refused.
 fn loop_members(thesaurus: Thesaurus, first: Subject, entering: [Int]) -> List<Subject> {
   claim every member in result {
-    member < thesaurus.size() and thesaurus.is_within(first, member)
+    member < thesaurus.size()
+      and thesaurus.is_within(first, member)
+      and not thesaurus.pinned.has(member)
   }
 
   members = thesaurus.routes_to([first])

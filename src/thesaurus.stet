@@ -20,6 +20,9 @@ pub type Thesaurus {
       lists(@narrower, parent, subject) == lists(@broader, subject, parent)
     }
   }
+  claim every subject in @pinned {
+    subject < @broader.size and @broader[subject].size == 1 and @broader[subject][0] != subject
+  }
 
 spec fn lists(links: [List<Subject>], from: Subject, to: Subject) -> Bool {
   from < links.size and links[from].has(to)
@@ -27,7 +30,7 @@ spec fn lists(links: [List<Subject>], from: Subject, to: Subject) -> Bool {
 
 pub fn Thesaurus.new(take broader: List<List<Subject>>) -> Thesaurus {
   require broader.size <= 1 << 32
-  claim result.broader == old broader
+  claim result.broader == old broader and result.pinned.is_empty()
 
   var narrower = List.filled(broader.size, List<Subject>())
   for at, parents in broader {
@@ -56,25 +59,76 @@ pub fn Thesaurus.subjects(self) -> List<Subject> { List.filled_by(@size(), at =>
 
 // Returns every link, in the file's order.
 pub fn Thesaurus.links(self) -> List<Link> {
+  claim every link: Link { result.has(link) == @has_link(link.subject, link.parent) }
+
   @subjects().flat_map(subject => @broader[subject].map(parent => Link { subject, parent }))
 }
 
 // Returns the thesaurus as it would be if it had never had these links.
 pub fn Thesaurus.without(self, links: Set<Link>) -> Thesaurus {
+  claim result.is_without(self, links)
+
   Thesaurus(@subjects().map(subject => {
     @broader[subject].filter(parent => not links.has(Link { subject, parent }))
   }))
 }
 
+pub spec fn Thesaurus.is_without(self, given: Thesaurus, links: Set<Link>) -> Bool {
+  @size() == given.size() and every subject: Subject {
+    every parent: Subject {
+      @has_link(subject, parent)
+        == (given.has_link(subject, parent) and not links.has(Link { subject, parent }))
+    }
+  }
+}
+
+// Whether each place is at the top, or under another subject that's above it.
+pub spec fn Thesaurus.allows(self, places: Places) -> Bool {
+  every subject, place in places {
+    subject < @size()
+      and if place is some(parent) { parent != subject and @is_within(subject, parent) }
+  }
+}
+
+pub spec fn Thesaurus.is_placed(self, unplaced: Thesaurus, places: Places) -> Bool {
+  @size() == unplaced.size() and every subject: Subject {
+    @pinned.has(subject) == (places.get(subject) is some(some(_))) and every parent: Subject {
+      @has_link(subject, parent)
+        == if places.get(subject) is some(place) {
+          place == parent
+        } else {
+          unplaced.has_link(subject, parent)
+        }
+    }
+  }
+}
+
 // Returns the thesaurus in which each placed subject has only the link that it was given.
 pub fn Thesaurus.with_places(self, places: Places) -> Thesaurus {
+  proved require @allows(places)
+  claim result.is_placed(self, places)
+
   var broader = copy @broader, pinned = Set<Subject>()
-  for subject, place in places {
+  for at in 0..@size() {
+    invariant broader.size == @broader.size
+    invariant every it: Subject {
+      pinned.has(it) == (it < at and places.get(it) is some(some(_)))
+    }
+
+    invariant every it: Subject {
+      it >= broader.size
+        or if it < at and places.get(it) is some(place) {
+          if place is some(parent) { broader[it] == [parent] } else { broader[it].is_empty() }
+        } else {
+          broader[it] == @broader[it]
+        }
+    }
+
+    place = places.get(u32(at)) else continue
+    broader[at].clear()
     if place is some(parent) {
-      broader[subject] = [parent]
-      pinned.add(subject)
-    } else {
-      broader[subject] = []
+      broader[at].push(parent)
+      pinned.add(u32(at))
     }
   }
 
@@ -151,7 +205,20 @@ pub fn Thesaurus.routes_to(self, tags: [Subject]) -> List<Subject> {
 
 // Whether `other` is another subject from which browsing finds this one, at any distance.
 pub fn Thesaurus.is_above(self, other: Subject, subject: Subject) -> Bool {
-  other != subject and (@broader[subject].has(other) or @routes_to([subject]).has(other))
+  claim result == (other != subject and @is_within(subject, other))
+
+  if other == subject { return false }
+
+  // Most of a freeze's places are old links, which take no search.
+  if @broader[subject].has(other) {
+    proof within_itself(self, other)
+    proof within_by_link(self, subject, other, other)
+    return true
+  }
+
+  routes = @routes_to([subject])
+  proof routes_are_above_tags(self, [subject], routes, other)
+  routes.has(other)
 }
 
 // Returns the tops, and then each level below them. A subject goes by its shortest way down.

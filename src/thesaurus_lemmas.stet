@@ -96,3 +96,52 @@ pub proof fn route_leads_to_tag(thesaurus: Thesaurus, tags: [Subject], routes: [
     }
   }
 }
+
+pub proof fn above_route_is_route(
+  thesaurus: Thesaurus,
+  routes: [Subject],
+  route: Subject,
+  top: Subject,
+) {
+  require thesaurus.has_all_broader(routes), routes.has(route), thesaurus.is_within(route, top)
+  claim routes.has(top)
+
+  if not routes.has(top) {
+    holds_within(thesaurus, route, top, it => not routes.has(it))
+  }
+}
+
+pub proof fn routes_are_above_tags(
+  thesaurus: Thesaurus,
+  tags: [Subject],
+  routes: [Subject],
+  top: Subject,
+) {
+  require thesaurus.are_routes(tags, routes)
+  claim routes.has(top) == any tag in tags { thesaurus.is_within(tag, top) }
+
+  if routes.find(top) is some(at) { route_leads_to_tag(thesaurus, tags, routes, at) }
+  if tags.first_where(tag => thesaurus.is_within(tag, top)) is some(found) {
+    above_route_is_route(thesaurus, routes, found, top)
+  }
+}
+
+// A place leads up only to a subject that was already above.
+pub proof fn places_add_no_route(
+  thesaurus: Thesaurus,
+  places: Places,
+  placed: Thesaurus,
+  routes: [Subject],
+) {
+  require thesaurus.allows(places), placed.is_placed(thesaurus, places)
+  require thesaurus.has_all_broader(routes)
+  claim placed.has_all_broader(routes)
+
+  prove every route in routes {
+    every parent: Subject {
+      if placed.has_link(route, parent) { routes.has(parent) }
+    }
+  } by {
+    if places.has(route) { above_route_is_route(thesaurus, routes, route, parent) }
+  }
+}

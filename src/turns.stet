@@ -10,7 +10,10 @@ import ./trees { Tree }
 data Turn { top: Subject, parent: Subject, new_top: Subject }
 
 spec fn Turn.goes_round(self, thesaurus: Thesaurus, tree: Tree) -> Bool {
-  thesaurus.has_link(@top, @parent) and tree.is_within(@parent, @new_top) and @new_top != @top
+  thesaurus.has_link(@top, @parent)
+    and tree.is_within(@parent, @new_top)
+    and @new_top != @top
+    and not thesaurus.pinned.has(@new_top)
 }
 
 // Returns whether any loop was turned. No turn changes which subjects are folded, or into what.
