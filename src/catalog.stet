@@ -5,7 +5,7 @@ import ./input { Records, Terms, id_separator }
 import ./migration { Migration, migrate }
 import ./outline { outline }
 import ./references { Reference, cross_references }
-import ./thesaurus { Subject, places_add_no_route, routes_are_above_tags }
+import ./thesaurus { Link, Subject, places_add_no_route, routes_are_above_tags }
 import ./trees { Limit }
 
 // The old catalog, and what becomes of it.
@@ -130,14 +130,55 @@ fn Catalog.tree_row(self, subject: Subject) -> List<Text> {
   [@terms.ids[subject], @terms.names[subject], parent, "{@moved.tree.depths[subject]}"]
 }
 
+spec fn Catalog.is_freeze_row(
+  self,
+  row: [Text],
+  action: Str,
+  subject: Subject,
+  parent: Subject?,
+) -> Bool {
+  [word, id, broader, name] = row else return false
+  word == action
+    and @terms.ids.get(subject) == id
+    and @terms.names.get(subject) == name
+    and if parent is some(above) { @terms.ids.get(above) == broader } else { broader == "" }
+}
+
+spec fn Catalog.is_strike_row(self, row: [Text], link: Link) -> Bool {
+  @decisions.strikes.has(link)
+    and @terms.thesaurus.has_link(link.subject, link.parent)
+    and @is_freeze_row(row, "strike", link.subject, link.parent)
+}
+
+spec fn Catalog.is_place_row(self, row: [Text], subject: Subject) -> Bool {
+  @moved.tree.survives(subject)
+    and @is_freeze_row(row, "place", subject, @moved.tree.parents[subject])
+}
+
 // The rows of freeze.csv, below its header. They're the decisions that would give this tree again.
 pub fn Catalog.freeze_rows(self) -> List<List<Text>> {
+  claim every row in result {
+    (any link: Link { @is_strike_row(row, link) })
+      or any subject: Subject { @is_place_row(row, subject) }
+  }
+
+  claim every link in @decisions.strikes {
+    not @terms.thesaurus.has_link(link.subject, link.parent)
+      or any row in result { @is_strike_row(row, link) }
+  }
+
+  claim every subject: Subject {
+    not @moved.tree.survives(subject) or any row in result { @is_place_row(row, subject) }
+  }
+
   struck = @terms.thesaurus.links().filter(link => @decisions.strikes.has(link))
   struck.map(link => @decision_row(:strike, link.subject, link.parent))
     + outline(@moved.tree).map(it => @decision_row(:place, it, @moved.tree.parents[it]))
 }
 
 fn Catalog.decision_row(self, action: Action, subject: Subject, parent: Subject?) -> List<Text> {
+  claim @is_freeze_row(result, action.name, subject, parent)
+
   [action.name, @terms.ids[subject], @terms.id_or_blank(parent), @terms.names[subject]]
 }
 
