@@ -164,11 +164,7 @@ fn collect_places(
   }
 
   var places: Places = Map(), lines = Map<Subject, Int>()
-  for at, decision in listed {
-    invariant if problems.is_empty() {
-      (old problems).is_empty() and are_places(places, listed[..at]) and mended.allows(places)
-    }
-
+  for decision in listed {
     Decision { line, action, subject, parent } = decision
     if action != :place { continue }
     id = terms.ids[subject]

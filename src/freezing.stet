@@ -106,7 +106,6 @@ proof fn still_within_top(rerun: Rerun, subject: Subject) {
 
   if rerun.first.parents[subject] is some(parent) {
     still_within_top(rerun, parent)
-    prove rerun.placed.has_link(subject, parent)
     within_by_link(rerun.frozen, subject, parent, top_of(rerun.first, parent))
   }
 }

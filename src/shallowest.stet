@@ -111,12 +111,10 @@ fn least_depths(thesaurus: Thesaurus, tops: [Subject]) -> List<Size> {
   levels = thesaurus.levels_from(tops, Int.max_value())
   var depths = List.filled(thesaurus.size(), Size(0))
   for done, level in levels {
-    for next, subject in level {
+    for subject in level {
       invariant every at in 0..done {
         every it in levels[at] { (depths.get(it) else 0) > 0 }
       }
-
-      invariant every it in level[..next] { (depths.get(it) else 0) > 0 }
 
       depths[subject] = done + 1
     }

@@ -110,7 +110,6 @@ pub fn Thesaurus.with_places(self, places: Places) -> Thesaurus {
 
   var broader = copy @broader, pinned = Set<Subject>()
   for at in 0..@size() {
-    invariant broader.size == @broader.size
     invariant every it: Subject {
       pinned.has(it) == (it < at and places.get(it) is some(some(_)))
     }
@@ -211,7 +210,6 @@ pub fn Thesaurus.is_above(self, other: Subject, subject: Subject) -> Bool {
 
   // Most of a freeze's places are old links, which take no search.
   if @broader[subject].has(other) {
-    proof within_itself(self, other)
     proof within_by_link(self, subject, other, other)
     return true
   }

@@ -32,6 +32,8 @@ proof fn tops_stay_forced(thesaurus: Thesaurus, tree: Tree, turn: Turn, turned: 
     }
   } by {
     within_both(thesaurus, top, new_top, above)
+
+    // It's then below the old top too, and so below the new one.
     within_both(thesaurus, above, top, new_top)
   }
 
@@ -39,6 +41,7 @@ proof fn tops_stay_forced(thesaurus: Thesaurus, tree: Tree, turn: Turn, turned: 
   prove every below: Subject {
     if thesaurus.is_within(below, new_top) { thesaurus.is_within(below, top) }
   } by {
+    // The new top is itself below the old one.
     within_both(thesaurus, below, new_top, top)
   }
 }
