@@ -51,8 +51,8 @@ the link that it was given. No decision excuses a loop, a broken limit or a book
   it lists itself.
 - Every row with a mistake of its own is listed, even a repeated one. A place that's in a circle, or
   is too deep, is listed once, at its first line.
-- A loop's top is chosen without regard to the places below it, so a place is refused as too deep even
-  if another top would have saved it. Placing that top settles it.
+- A loop's top isn't chosen to save a placed subject, so a place is refused as too deep even if another
+  top would have saved it. Placing that top settles it.
 - When a loop's top is chosen, a book counts under every subject that it has a route from, even by a
   placed subject's old link. That link itself isn't counted as a way into the loop.
 - A subject may be placed under a parent whose link to it is struck, if that parent is still above it

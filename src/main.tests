@@ -425,3 +425,31 @@ test "a frozen tree stays as it is when new books would move a subject" with sce
     expect read_file("unfrozen/tree.csv") != read_file("out/tree.csv")
   })
 }
+
+test "a loop's top isn't chosen to save a place, but placing the top does" with scenarios {
+  with_tool(() => {
+    write_file("web.csv", "id,broader\na,b\nb,a\nunder-a,a\nunder-b,b\n")
+    write_file("books.csv", "id,subjects\nb1,under-a\n")
+    expect run_with_decisions("place,under-b,b\n").stderr
+      == "subject-tree: d.csv:2: \"under-b\" would have depth 3, over the limit of 2\n"
+    expect run_with_decisions("place,under-b,b\nplace,b,\n").exit_code == 0
+  })
+}
+
+test "books come into a loop by a placed subject's new link, and not its old one" with scenarios {
+  with_tool(() => {
+    write_file("web.csv", "id,broader\na,b\nb,a\nc,a\n")
+    write_file("books.csv", "id,subjects\nb1,c\n")
+    expect run_with_decisions("place,c,b\n", max_depth: 3).exit_code == 0
+    expect read_file("new/tree.csv") == "id,name,parent,depth\nb,b,,1\na,a,b,2\nc,c,b,2\n"
+  })
+}
+
+test "a link is marked struck even if its subject is placed under that parent" with scenarios {
+  with_tool(() => {
+    write_file("web.csv", "id,broader\ndrums,music|mt\nmt,music\nmusic,drums\n")
+    expect run_with_decisions("strike,drums,music\nplace,drums,music\n").exit_code == 0
+    expect read_file("new/tree.csv") is some(tree) and tree.contains("drums,drums,music,2\n")
+    expect read_file("new/loops.csv") is some(report) and report.contains("music,music,struck\n")
+  })
+}
