@@ -2,7 +2,7 @@
 
 Moves a subject thesaurus whose terms have several parents into a strict tree of limited depth. It
 breaks loops, chooses each subject's parent, folds deep subjects upward, and adds tags to books so
-that browsing still finds them.
+that browsing still finds them. Editors can overrule it, and freeze a tree that they've approved.
 
     stet build
     tmp/main example/thesaurus.csv example/books.csv --max-depth 3 --max-tags 3 --out tmp/new
@@ -23,12 +23,41 @@ A book has a *route* from a subject if browsing that subject, with all that's be
 book. A top subject has depth 1. A million books under 100,000 subjects take about 2 min and 600 MB.
 
 ## Input
-Both files are UTF-8 CSV with a header row, and have `|` between the ids in a cell.
+The files are UTF-8 CSV with a header row, and have `|` between the ids in a cell.
 
 | File | Columns | Its other columns are |
 |-|-|-|
 | The thesaurus | `id`, `broader` (its parents' ids), and perhaps `name` | ignored |
 | The books | `id`, `subjects`, and perhaps `tag_limit`, which replaces `--max-tags` where it isn't blank | copied unchanged |
+| `--decisions FILE`, which is optional | `action`, `id` and `broader` | ignored |
+
+## Decisions
+```
+action,id,broader
+strike,rhythm,meter
+place,drum-circles,music
+place,therapy,
+```
+
+- **`strike`** says that the link from `id` up to `broader` is a mistake. The tree, cross-references
+  and books come out as if the thesaurus never had it.
+- **`place`** makes `broader` the parent of `id`, or makes `id` a top if it's blank. The parent may be
+  any other subject that's above it once all strikes are made, so a deep subject can be saved from
+  folding. Tops and folding go by that link alone. Its unstruck old links still give routes and
+  `see also` rows.
+
+Actions ignore case, row order doesn't matter, and a repeated decision counts once. These are refused:
+1. An unknown action or id, a strike of a link that isn't there, a place under a subject that isn't
+   above, or a second, different place for one subject.
+2. Failing those, each place that's in a circle of places.
+3. Failing that, each placed subject that would be over the depth limit. This is only known once the
+   move has been worked out, so it takes nearly as long as a whole run.
+
+The reports still compare with the thesaurus as given. With the option, the summary also counts the
+decisions, and the routes lost to struck links.
+
+To keep a tree that's been approved, pass its run's freeze.csv as `--decisions`. The same thesaurus
+and depth limit then give the same tree.csv, whatever the books and tag limits.
 
 ## Output
 `--out` names a new or empty folder, inside one that exists. It gets all of these files, or none.
@@ -39,12 +68,14 @@ An empty one is replaced, so it can't be `.` or a link.
 | tree.csv | Each surviving subject with its parent and depth, in outline order |
 | cross_references.csv | A `see` from each folded subject to its survivor, and a `see also` from a subject to each surviving narrower one that went elsewhere |
 | books.csv | The records, with their new subjects |
-| browsing.csv | For each old subject, the books found `before` and `after`, those `gained` and `lost`, the limit that they were `lost_to`, those `kept_by_added_tags`, and those tagged with it directly |
-| lost_routes.csv | Each route that a book lost, and the limit that forced it |
-| loops.csv | Each link that was part of a loop, and whether it was cut |
+| freeze.csv | The run's strikes, and then a `place` for each row of tree.csv |
+| browsing.csv | For each old subject, the books found `before` and `after`, those `gained` and `lost`, what they were `lost_to` (such as `struck link\|tag limit`), those `kept_by_added_tags`, and those tagged with it directly |
+| lost_routes.csv | Each route that a book lost, and whether to a `struck link`, the `depth limit` or the `tag limit` |
+| loops.csv | Each link that was part of a loop, and whether it was `kept`, `cut` or `struck` |
 
 The last three are for spreadsheets, so a cell that could run as a formula gets a `'` before it.
 Read loops.csv first. Routes through a loop are kept like any others, which can add odd tags.
+Striking the mistaken link stops that.
 
 It exits with 1 if an input is invalid, and lists the problems by line. It exits with 2 for a bad
 option or a file that can't be read as text, and with 3 if the results can't be saved. If only the
@@ -52,23 +83,25 @@ summary can't be printed, the results are saved, and it exits with 101, or 141 f
 
 ## How it decides
 1. **Loops.** A loop that leads up to another subject hangs from there. One that leads nowhere gets
-   a top: whichever of its subjects would have the fewest routes folded away.
+   a top: whichever of its unplaced subjects would have the fewest routes folded away.
 2. **Folding.** A subject is folded only if its shortest way down from a top is too long.
-3. **Parents.** Subjects move between their old parents, without folding any more, until no one move
-   is better for the books. What counts first is how many books would lose routes, then how many of
-   their own subjects they'd lose, and how many routes in all. After that it's how many books need
-   added tags, and then how many tags. A loop's top also gives way to another of its subjects, if
-   the books would lose less and the same subjects would be folded.
+3. **Parents.** Unplaced subjects move between their old parents, without folding any more, until no
+   one move is better for the books. What counts first is how many books would lose routes, then how
+   many of their own subjects they'd lose, and how many routes in all. After that it's how many books
+   need added tags, and then how many tags. A loop's top also gives way to another of its unplaced
+   subjects, if the books would lose less and the same subjects would be folded.
 4. **Tags.** A book gets the fewest added tags that keep all its routes. To make room, it gives up an
    old tag that a narrower one implies. If they still don't fit, it stays under as many of its own
    subjects as it can, and then keeps as many routes as it can.
 
 ## What's proved
-These hold for every thesaurus and set of books. Only one step relies on the program's checking its
-answer: each time a loop's top is changed, the new tree is checked for loops and for what it folds.
+These hold for every thesaurus, set of books and set of decisions. They're about the thesaurus without
+its struck links, and for tops and folding, a placed subject has only the link that it was given.
+Two steps rely on the program's checking its answer. Each time a loop's top is changed, the new tree
+is checked for loops and for what it folds. And every run checks that no placed subject is folded.
 
 **The tree**
-- It has no loops, and each parent was one of that subject's old parents.
+- It has no loops, and each unplaced subject's parent was one of its old parents.
 - Every old subject leads to exactly one surviving subject, which is within the depth limit.
 - A subject is a top only if it had nothing above it, or is the one top of a loop with no way out.
 - A subject is folded only if every way down to it from the chosen tops is over the depth limit.
@@ -83,6 +116,15 @@ under no new subject.
 - A tag is added only where no other could keep that route, and a book gives up one of its own
   subjects' tags only when it's at its limit.
 
+**The decisions**
+- In a file that's accepted, the strikes and places are just those that its rows give. Each place is
+  at the top, or under another subject that's above it once all strikes are made.
+- Each placed subject is in tree.csv with just that parent.
+- No book appears under a subject that it reached only through struck links.
+- If each survivor of a run is placed where it is, with the same strikes and depth limit, then any
+  books give the same survivors, parents and depths. freeze.csv has just those places and strikes.
+  That it's accepted when it's read back, and gives the rows in the same order, is only tested.
+
 **The rows**
 - In input that's accepted, subjects' ids are unique, and each subject's parents and each book's
   tags are just those whose ids were found in its row. A subject's id and name, and a book's tag
@@ -95,19 +137,22 @@ under no new subject.
   gives just the ids of the book's new tags.
 
 The proofs start once a file's rows have been collected, and stop at the rows that the CSV writer
-is given for those three files. They say what a run does if it finishes, and not that it will. Nor do
-they say that no other tree would lose less, which isn't always so. NOTES.md has examples.
+is given for those four files. They say what a run does if it finishes, and not that it will. Nor do
+they say that no other tree would lose less, which isn't always so. NOTES.md has an example.
 
 ## What's only tested
 - That each loop's top and each subject's parent are as good as described above, and how ties break.
+- That a strike gives the very same tree, cross-references and books as deleting the link would.
+- That a strike of a missing link and a circle of places are refused, and what each refusal lists.
 - That valid input is accepted, and that a run ends without a panic.
 - Reading the options and the CSV, finding the columns, splitting a cell into ids, and reading a
   book's tag limit.
-- The headers, the outline order of tree.csv, turning rows into files, and saving through a crash or
-  a failing disk.
+- The headers, the order of the rows in tree.csv and freeze.csv, turning rows into files, and saving
+  through a crash or a failing disk.
 - The three reports and the summary.
 
 The choices are compared with a slow model on 3,500 random catalogs, of up to 60 subjects and a depth
-limit of up to 12. The rules are also checked from the saved files alone, on random catalogs with
-awkward ids, and on one with 30,000 subjects and 100,000 books. Another 500 are strict trees with
-redundant links to higher subjects, where no book may lose a route or have its tags changed.
+limit of up to 12, and on 1,200 of them again with places. The rules are also checked from the saved
+files alone, with and without decisions, on random catalogs with awkward ids, and on one with 30,000
+subjects and 100,000 books. Another 500 are strict trees with redundant links to higher subjects,
+where no book may lose a route or have its tags changed.
