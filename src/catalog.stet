@@ -1,12 +1,15 @@
 // The rows of the files that the new catalog loads, and of the one that a later run does.
 import ./decisions { Action, Decisions }
 import ./effects { Effects }
-import ./input { Records, Terms, id_separator }
+import ./input { Records, Terms }
 import ./migration { Migration, migrate }
 import ./outline { outline }
 import ./references { Reference, cross_references }
 import ./thesaurus { Link, Subject, places_add_no_route, routes_are_above_tags }
 import ./trees { Limit }
+
+// What goes between a book's ids in books.csv.
+pub type Separator = Text where not it.is_empty() and not it.has('\n') and not it.has('\r')
 
 // The old catalog, and what becomes of it.
 pub type Catalog {
@@ -191,18 +194,20 @@ spec fn Catalog.spells(self, cell: Str, tags: [Subject]) -> Bool {
 }
 
 // A book's row of books.csv.
-pub fn Catalog.book_row(self, at: Size) -> List<Text> {
+pub fn Catalog.book_row(self, at: Size, separator: Separator) -> List<Text> {
   // It's the row that was read, with the book's new tags as its subjects.
   spec read_cells = @records.sheet.rows[at].cells
   claim result.size == read_cells.size and every column, cell in result {
     column == @records.subjects_column or cell == read_cells[column]
   }
 
-  claim @spells(result[@records.subjects_column], @moved.new_tags[at])
+  claim if separator == "|" {
+    @spells(result[@records.subjects_column], @moved.new_tags[at])
+  }
 
   var cells = copy @records.sheet.rows[at].cells
   ids = @moved.new_tags[at].map(tag => @terms.ids[tag])
-  cells[@records.subjects_column] = ids.join(id_separator)
+  cells[@records.subjects_column] = ids.join(separator)
   cells
 }
 

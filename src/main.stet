@@ -1,7 +1,9 @@
 // subject-tree THESAURUS BOOKS --max-depth N --max-tags N --out FOLDER [--decisions FILE]
+//   [--separator TEXT]
 import cli
 import io
-import ./catalog { Catalog }
+import system
+import ./catalog { Catalog, Separator }
 import ./decisions { Decisions, read_decisions }
 import ./input
 import ./output
@@ -10,6 +12,7 @@ import ./trees { Limit }
 
 const exit_invalid_input: u8 = 1
 const exit_unreadable: u8 = 2
+const exit_bad_option: u8 = 2
 const exit_not_saved: u8 = 3
 
 // Moves a thesaurus whose subjects have several parents into a strict tree, and retags its books.
@@ -22,13 +25,16 @@ data Options {
   max_tags: Limit,       // how many tags a book may have, unless it has its own tag_limit
   out: cli.File,         // a new or empty folder for the results
   decisions: cli.File?,  // the editors' decisions, as CSV with the columns action, id and broader
+  // what goes between a book's ids in the saved books.csv (default: |)
+  separator: cli.AnyText?,
 }
 
 Options is cli.Cli {
   thesaurus as "THESAURUS",
   books as "BOOKS",
   out as "-o --out FOLDER",
-  decisions as "--decisions FILE"
+  decisions as "--decisions FILE",
+  separator as "--separator TEXT"
 }
 
 // A run's end, after the reason has been printed.
@@ -41,6 +47,7 @@ fn main() -> u8 {
 }
 
 fn run(options: Options) {
+  separator = read_separator(options.separator?.text() else input.id_separator)
   terms = load(options.thesaurus, text => input.read_terms(text))
   var records = load(options.books, text => input.read_records(text, terms, options.max_tags))
   decided = if options.decisions is some(file) {
@@ -54,7 +61,7 @@ fn run(options: Options) {
     fail refuse(options.decisions else panic("only a decision can be refused here"), invalid)
   }
 
-  output.save(catalog, options.out.path()) catch e {
+  output.save(catalog, separator, options.out.path()) catch e {
     complain("can't save the results in {options.out.text()}: {e}")
     fail Stopped { exit_code: exit_not_saved }
   }
@@ -62,6 +69,17 @@ fn run(options: Options) {
   for line in reports.summary(catalog, shows_decisions: options.decisions is not none) {
     Console.print(line)
   }
+}
+
+// An argument comes with some bytes escaped, and a separator has to be just as it was typed.
+fn read_separator(argument: Str) -> Separator {
+  if system.raw_name_bytes(argument).into_text() is some(typed)
+      and Separator.of(typed) is some(separator) {
+    return separator
+  }
+
+  complain("--separator has to be one line of UTF-8 text, and can't be empty")
+  fail Stopped { exit_code: exit_bad_option }
 }
 
 fn load<T: Owned>(file: cli.File, parse: fn(Str) -> T fails input.Invalid) -> T {

@@ -1,4 +1,6 @@
 // These tests run the real main on a simulated machine.
+import shlex
+import system
 import server/scenarios {
   CommandResult, check_all_or_nothing, check_concurrent, read_file, run_command, write_file,
 }
@@ -451,5 +453,126 @@ test "a link is marked struck even if its subject is placed under that parent" w
     expect run_with_decisions("strike,drums,music\nplace,drums,music\n").exit_code == 0
     expect read_file("new/tree.csv") is some(tree) and tree.contains("drums,drums,music,2\n")
     expect read_file("new/loops.csv") is some(report) and report.contains("music,music,struck\n")
+  })
+}
+
+fn write_swing_catalog(books: Str) {
+  write_file("web.csv", "id,broader\nmusic,\ndance,\njazz,music\nswing,jazz|dance\n")
+  write_file("books.csv", books)
+}
+
+fn run_with_separator(
+  separator: Str,
+  options: Str = "--max-depth 3 --max-tags 3",
+) -> CommandResult {
+  argument = shlex.quote(system.decode_file_name(separator))
+  run_command("web.csv books.csv {options} --out new --separator {argument}")
+}
+
+test "the separator goes between a book's ids, even if its tags didn't change" with scenarios {
+  with_tool(() => {
+    write_swing_catalog("id,subjects,tag_limit\nb1,jazz|dance,\nb2,swing|jazz,\nb3,music,\n")
+    expect run_with_separator(";").stdout == """
+      Subjects: 4 in the tree, 0 folded
+      Loops broken: 0
+      Books: 3 in all, 0 with added tags, 0 with lost routes
+      Tags added: 0
+      Routes: 8 before, 8 after
+        gained: 0
+        kept by added tags: 0
+        lost to the depth limit: 0
+        lost to tag limits: 0
+
+      """
+    expect read_file("new/books.csv")
+      == "id,subjects,tag_limit\nb1,jazz;dance,\nb2,swing;jazz,\nb3,music,\n"
+
+    again = run_command("web.csv new/books.csv --max-depth 3 --max-tags 3 --out again")
+    expect again.exit_code == 1 and again.stderr.contains("jazz;dance")
+  })
+}
+
+test "a comma as the separator gets its cell quoted, with decisions too" with scenarios {
+  with_tool(() => {
+    write_swing_catalog("id,subjects,tag_limit\nb1,swing,\nb2,swing,1\nb3,,\n")
+    write_file("d.csv", "action,id,broader\nplace,swing,jazz\n")
+    expect run_with_separator(",", "--max-depth 3 --max-tags 2 --decisions d.csv").stdout == """
+      Subjects: 4 in the tree, 0 folded
+      Loops broken: 0
+      Decisions: 0 struck, 1 placed
+      Books: 3 in all, 1 with added tags, 1 with lost routes
+      Tags added: 1
+      Routes: 8 before, 7 after
+        gained: 0
+        kept by added tags: 1
+        lost to the depth limit: 0
+        lost to tag limits: 1
+        lost to struck links: 0
+
+      """
+    expect read_file("new/books.csv")
+      == "id,subjects,tag_limit\nb1,\"swing,dance\",\nb2,swing,1\nb3,,\n"
+
+    again = run_command("web.csv new/books.csv --max-depth 3 --max-tags 2 --out again")
+    expect again.exit_code == 1 and again.stderr.contains("swing,dance")
+  })
+}
+
+test "a separator may be several characters, and its spaces count" with scenarios {
+  with_tool(() => {
+    write_file("web.csv", "id,broader\nmusic,\ndance,\njazz,music\nswing,jazz|dance\nlindy,swing\n")
+    write_file("books.csv", "id,subjects,tag_limit\nb1,lindy,\nb2,dance|jazz,\nb3,jazz,\n")
+    expect run_with_separator(" || ", "--max-depth 2 --max-tags 3").stdout == """
+      Subjects: 4 in the tree, 1 folded
+      Loops broken: 0
+      Books: 3 in all, 1 with added tags, 1 with lost routes
+      Tags added: 1
+      Routes: 10 before, 9 after
+        gained: 0
+        kept by added tags: 2
+        lost to the depth limit: 1
+        lost to tag limits: 0
+
+      """
+    expect read_file("new/books.csv")
+      == "id,subjects,tag_limit\nb1,swing || jazz,\nb2,dance || jazz,\nb3,jazz,\n"
+  })
+}
+
+test "a separator is used as it's given, and only in the subjects column" with scenarios {
+  separator = each("; ", " ", "\t", "--", "-h", `\n`, "·", "\u{10fe80}")
+  with_tool(() => {
+    write_swing_catalog("id,title,subjects\nb|1,Either|Or; a,jazz|dance\n")
+    expect run_with_separator(separator).exit_code == 0
+    expect read_file("new/books.csv")
+      == "id,title,subjects\nb|1,Either|Or; a,jazz{separator}dance\n"
+  })
+}
+
+test "the input is still read with |" with scenarios {
+  with_tool(() => {
+    write_swing_catalog("id,subjects\nb1,jazz;dance\n")
+    expect run_with_separator(";") == CommandResult {
+      exit_code: 1,
+      stderr: "subject-tree: books.csv:2: the thesaurus has no subject \"jazz;dance\"\n",
+    }
+  })
+}
+
+test "a separator that's empty or has a line break is a bad option" with scenarios {
+  separator = each("", ";\n", "\r", "a\nb")
+  with_tool(() => {
+    expect run_with_separator(separator) == CommandResult {
+      exit_code: 2,
+      stderr: "subject-tree: --separator has to be one line of UTF-8 text, and can't be empty\n",
+    }
+
+    expect read_file("new/books.csv") is none
+  })
+}
+
+test "the help describes the separator" with scenarios {
+  with_tool(() => {
+    expect run_command("--help").stdout.contains("--separator TEXT  what goes between a book's ids")
   })
 }

@@ -2,7 +2,7 @@
 import csv
 import file_trees
 import system
-import ./catalog { Catalog }
+import ./catalog { Catalog, Separator }
 import ./reports { browsing_rows, loop_rows, loss_rows }
 
 // A report is opened in a spreadsheet, so its cells are escaped to keep them from running as
@@ -23,7 +23,7 @@ const freeze_header: List<Text> = ["action", "id", "broader", "name"]
 const chunk_bytes = 1 << 16
 
 // It never replaces a folder that has anything in it, so it can't overwrite an input.
-pub fn save(catalog: Catalog, folder: Path) {
+pub fn save(catalog: Catalog, separator: Separator, folder: Path) {
   options = system.TreeOptions {
     max_total_bytes: system.no_limit,
     mode: 0o666,
@@ -32,12 +32,12 @@ pub fn save(catalog: Catalog, folder: Path) {
 
   file_trees.save_tree_with(folder, options, (edit writer) => {
     for file in OutputFile.all {
-      writer.add_file("{file.name}.csv", fill: add => file.write(catalog, add))
+      writer.add_file("{file.name}.csv", fill: add => file.write(catalog, separator, add))
     }
   })
 }
 
-fn OutputFile.write<E>(self, catalog: Catalog, add: fn([u8]) fails E) {
+fn OutputFile.write<E>(self, catalog: Catalog, separator: Separator, add: fn([u8]) fails E) {
   // Each file that's loaded gets its header and then all of its rows, unescaped.
   claim before csv.Writer.write_row(writer, cells) {
     done = csv.Writer.write_row.calls.size
@@ -51,7 +51,7 @@ fn OutputFile.write<E>(self, catalog: Catalog, add: fn([u8]) fails E) {
         and if done == 0 {
           cells == catalog.records.sheet.header.cells
         } else {
-          cells == catalog.book_row(done - 1)
+          cells == catalog.book_row(done - 1, separator)
         }
       :freeze => not writer.escapes_formulas()
         and ([freeze_header] + catalog.freeze_rows()).get(done) == cells
@@ -76,7 +76,7 @@ fn OutputFile.write<E>(self, catalog: Catalog, add: fn([u8]) fails E) {
     csv.Writer.for_programs(',', line_ending: :lf)
   }
 
-  @rows(catalog, cells => {
+  @rows(catalog, separator, cells => {
     sheet.write_row(cells)
     if sheet.pending_bytes() >= chunk_bytes { add(sheet.take_text()) }
   })
@@ -84,7 +84,7 @@ fn OutputFile.write<E>(self, catalog: Catalog, add: fn([u8]) fails E) {
   add(sheet.take_text())
 }
 
-fn OutputFile.rows<E>(self, catalog: Catalog, add_row: fn([Text]) fails E) {
+fn OutputFile.rows<E>(self, catalog: Catalog, separator: Separator, add_row: fn([Text]) fails E) {
   match self {
     :tree => {
       add_row(tree_header)
@@ -96,7 +96,7 @@ fn OutputFile.rows<E>(self, catalog: Catalog, add_row: fn([Text]) fails E) {
     }
     :books => {
       add_row(catalog.records.sheet.header.cells)
-      for at in 0..catalog.records.books.size { add_row(catalog.book_row(at)) }
+      for at in 0..catalog.records.books.size { add_row(catalog.book_row(at, separator)) }
     }
     :freeze => {
       add_row(freeze_header)

@@ -3,9 +3,9 @@
 set -eu
 
 example=$(dirname "$0")/../example
-run() { "$PROGRAM" "$example/thesaurus.csv" "$example/books.csv" --max-depth 3 --max-tags 3 --out new; }
+run() { "$PROGRAM" "$example/thesaurus.csv" "$example/books.csv" --max-depth 3 --max-tags 3 "$@"; }
 
-run > summary
+run --out new > summary
 grep -qx 'Routes: 30 before, 26 after' summary
 diff - new/books.csv <<'END'
 id,title,subjects,tag_limit
@@ -19,6 +19,13 @@ END
 
 # A second run doesn't replace the first one's results.
 code=0
-run 2> errors || code=$?
+run --out new 2> errors || code=$?
 test "$code" = 3
 grep -q 'already exists' errors
+
+# A separator that isn't UTF-8 can't go in books.csv.
+code=0
+run --out other --separator "$(printf '\247')" 2> errors || code=$?
+test "$code" = 2
+grep -q -e '--separator' errors
+test ! -e other
