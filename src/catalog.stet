@@ -186,11 +186,33 @@ fn Catalog.decision_row(self, action: Action, subject: Subject, parent: Subject?
 }
 
 // Whether splitting the cell gives back just these tags' ids, in order.
-spec fn Catalog.spells(self, cell: Str, tags: [Subject]) -> Bool {
+spec fn Catalog.spells(self, cell: Str, tags: [Subject], separator: Separator) -> Bool {
   if tags.is_empty() { return cell.is_empty() }
-  ids = cell.parts('|')
+  ids = cell.text_parts(separator)
   ids.size == tags.size
     and every at, tag in tags { @moved.tree.survives(tag) and ids[at] == @terms.ids[tag] }
+}
+
+pub fn Catalog.tag_ids(self, at: Size) -> List<Str> {
+  @moved.new_tags[at].map(tag => @terms.ids[tag][..])
+}
+
+// Whether a loader would find other ids than these, once they've been joined. That happens if one
+// holds the separator, or if its end and the separator do, as when "a:" comes before "::".
+fn are_misread(ids: [Str], separator: Separator) -> Bool {
+  not ids.is_empty() and ids.join(separator).split_text(separator) != ids
+}
+
+// The books that the new catalog would load with the wrong subjects, if they were saved.
+pub fn Catalog.misread_books(self, separator: Separator) -> List<Size> {
+  claim if separator == "|" { result.is_empty() }
+
+  var misread = List<Size>()
+  for at in 0..@records.books.size {
+    if are_misread(@tag_ids(at), separator) { misread.push(at) }
+  }
+
+  misread
 }
 
 // A book's row of books.csv.
@@ -201,13 +223,12 @@ pub fn Catalog.book_row(self, at: Size, separator: Separator) -> List<Text> {
     column == @records.subjects_column or cell == read_cells[column]
   }
 
-  claim if separator == "|" {
-    @spells(result[@records.subjects_column], @moved.new_tags[at])
+  claim if @misread_books(separator).is_empty() {
+    @spells(result[@records.subjects_column], @moved.new_tags[at], separator)
   }
 
   var cells = copy @records.sheet.rows[at].cells
-  ids = @moved.new_tags[at].map(tag => @terms.ids[tag])
-  cells[@records.subjects_column] = ids.join(separator)
+  cells[@records.subjects_column] = @tag_ids(at).join(separator)
   cells
 }
 

@@ -61,6 +61,7 @@ fn run(options: Options) {
     fail refuse(options.decisions else panic("only a decision can be refused here"), invalid)
   }
 
+  refuse_misread_books(catalog, separator, options.books)
   output.save(catalog, separator, options.out.path()) catch e {
     complain("can't save the results in {options.out.text()}: {e}")
     fail Stopped { exit_code: exit_not_saved }
@@ -80,6 +81,17 @@ fn read_separator(argument: Str) -> Separator {
 
   complain("--separator has to be one line of UTF-8 text, and can't be empty")
   fail Stopped { exit_code: exit_bad_option }
+}
+
+fn refuse_misread_books(catalog: Catalog, separator: Separator, file: cli.File) {
+  misread = catalog.misread_books(separator)
+  for at in misread {
+    (line, ids) =
+      (catalog.records.sheet.rows[at].line, catalog.tag_ids(at).join(input.id_separator))
+    complain("{file.text()}:{line}: --separator \"{separator}\" would split an id in \"{ids}\"")
+  }
+
+  if not misread.is_empty() { fail Stopped { exit_code: exit_bad_option } }
 }
 
 fn load<T: Owned>(file: cli.File, parse: fn(Str) -> T fails input.Invalid) -> T {

@@ -571,6 +571,44 @@ test "a separator that's empty or has a line break is a bad option" with scenari
   })
 }
 
+test "a separator that would split a saved id is refused, with each such book" with scenarios {
+  with_tool(() => {
+    write_file("web.csv", "id,broader\nrock,\npop,\nrock;pop,\nfusion,rock|rock;pop\n")
+    write_file("books.csv", "id,subjects\nb1,rock;pop\nb2,rock|pop\nb3,fusion|rock\n")
+    write_file("d.csv", "action,id,broader\nplace,fusion,rock\n")
+    expect run_with_separator(";", "--max-depth 2 --max-tags 3 --decisions d.csv")
+      == CommandResult {
+        exit_code: 2,
+        stderr: "subject-tree: books.csv:2: --separator \";\" would split an id in \"rock;pop\"\n"
+          + "subject-tree: books.csv:4: --separator \";\" would split an id in \"fusion|rock|rock;pop\"\n",
+      }
+
+    expect read_file("new/books.csv") is none
+  })
+}
+
+test "an id may hold the separator if it's folded or on no book, or hold a part of it"
+    with scenarios {
+  with_tool(() => {
+    write_file("web.csv", "id,broader\nrock,\nr;b,\nhard; fast,rock\nun; used,\n")
+    write_file("books.csv", "id,subjects\nb1,hard; fast|r;b\n")
+    expect run_with_separator("; ", "--max-depth 1 --max-tags 3").exit_code == 0
+    expect read_file("new/books.csv") == "id,subjects\nb1,rock; r;b\n"
+  })
+}
+
+test "an id that runs into the separator is refused only before another id" with scenarios {
+  with_tool(() => {
+    write_file("web.csv", "id,broader\na:,\n:b,\nc,\n")
+    write_file("books.csv", "id,subjects\nb1,a:|c\n")
+    expect run_with_separator("::").exit_code == 2
+
+    write_file("books.csv", "id,subjects\nb1,c|:b|a:\n")
+    expect run_with_separator("::").exit_code == 0
+    expect read_file("new/books.csv") == "id,subjects\nb1,c:::b::a:\n"
+  })
+}
+
 test "the help describes the separator" with scenarios {
   with_tool(() => {
     expect run_command("--help").stdout.contains("--separator TEXT  what goes between a book's ids")

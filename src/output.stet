@@ -24,6 +24,8 @@ const chunk_bytes = 1 << 16
 
 // It never replaces a folder that has anything in it, so it can't overwrite an input.
 pub fn save(catalog: Catalog, separator: Separator, folder: Path) {
+  proved require catalog.misread_books(separator).is_empty()
+
   options = system.TreeOptions {
     max_total_bytes: system.no_limit,
     mode: 0o666,

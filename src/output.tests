@@ -2,6 +2,7 @@
 // alone.
 import csv
 import random
+import shlex
 import server/scenarios { read_file, run_command, write_file }
 import ./main as tool
 import ./thesaurus { Subject }
@@ -272,5 +273,35 @@ test "freeze.csv gives the same tree for any books" (seed: u64, is_large: Bool) 
     expect run_command(given.command("--decisions new/freeze.csv --out again")).exit_code == 0
     expect read_file("again/tree.csv") == read_file("new/tree.csv")
     expect read_file("again/freeze.csv") == read_file("new/freeze.csv")
+  })
+}
+
+// An id ends with a digit, so it can't run into any of these. They only split one that holds them.
+const separators: List<Text> = ["|", ";", ",", "; ", " ", "||", " | ", "\"", "ú", "\t", "--"]
+
+test "a separator changes only what's between a book's ids" (seed: u64, is_large: Bool)
+    with scenarios {
+  given = if is_large { World.large(seed) } else { World.small(seed) }
+  separator = separators[Int(seed % u64(separators.size))]
+  scenarios.run(tool.main, autostart: false, () => {
+    _ = given.run_decided(seed)
+    command = given.command("--decisions d.csv")
+    plain = run_command("{command} --out plain")
+    run = run_command("{command} --out other --separator {shlex.quote(separator)}")
+    var rows = saved_rows("books", "plain")
+    split = rows.count(row => row[2].split('|').any(id => id.contains(separator)))
+    if split > 0 {
+      expect run.exit_code == 2 and run.stderr.count("--separator") == split
+      expect read_file("other/books.csv") is none
+      return
+    }
+
+    expect run == plain
+    for edit row in rows { row[2] = row[2].replace("|", separator) }
+    expect saved_rows("books", "other") == rows
+    expect separator != "|" or read_file("other/books.csv") == read_file("plain/books.csv")
+    for name in ["tree", "cross_references", "freeze", "browsing", "lost_routes", "loops"] {
+      expect read_file("other/{name}.csv") == read_file("plain/{name}.csv")
+    }
   })
 }
