@@ -20,6 +20,7 @@ pub type Catalog {
   pub readonly effects: Effects,
 }
   claim @moved.tree.parents.size == @terms.ids.size == @decisions.mended.size()
+  claim @moved.new_tags.size == @records.books.size
   claim every tags in @moved.new_tags {
     every tag in tags { @moved.tree.survives(tag) }
   }
@@ -186,30 +187,46 @@ fn Catalog.decision_row(self, action: Action, subject: Subject, parent: Subject?
 }
 
 // Whether splitting the cell gives back just these tags' ids, in order.
-spec fn Catalog.spells(self, cell: Str, tags: [Subject], separator: Separator) -> Bool {
+spec fn Catalog.spells(self, cell: [u8], tags: [Subject], separator: Separator) -> Bool {
   if tags.is_empty() { return cell.is_empty() }
   ids = cell.text_parts(separator)
   ids.size == tags.size
     and every at, tag in tags { @moved.tree.survives(tag) and ids[at] == @terms.ids[tag] }
 }
 
+spec fn Catalog.reads_back(self, at: Int, separator: Separator) -> Bool {
+  tags = @moved.new_tags[at]
+  @spells(tags.map(tag => @terms.ids[tag]).join(separator), tags, separator)
+}
+
+// Whether every book's ids can be told apart, with this between them.
+pub spec fn Catalog.can_use(self, separator: Separator) -> Bool {
+  every at in 0..@records.books.size { @reads_back(at, separator) }
+}
+
 pub fn Catalog.tag_ids(self, at: Size) -> List<Str> {
   @moved.new_tags[at].map(tag => @terms.ids[tag][..])
 }
 
-// Whether a loader would find other ids than these, once they've been joined. That happens if one
-// holds the separator, or if its end and the separator do, as when "a:" comes before "::".
-fn are_misread(ids: [Str], separator: Separator) -> Bool {
+// Whether a loader would find other ids in the book's cell than were put there. That happens if one
+// holds the separator, or runs into it, as when "a:" comes before "::".
+fn Catalog.is_misread(self, at: Size, separator: Separator) -> Bool {
+  claim result != @reads_back(at, separator)
+  claim if separator == "|" { not result }
+
+  ids = @tag_ids(at)
   not ids.is_empty() and ids.join(separator).split_text(separator) != ids
 }
 
 // The books that the new catalog would load with the wrong subjects, if they were saved.
 pub fn Catalog.misread_books(self, separator: Separator) -> List<Size> {
+  claim every at in 0..@records.books.size { result.has(at) != @reads_back(at, separator) }
+  claim result.is_empty() == @can_use(separator)
   claim if separator == "|" { result.is_empty() }
 
   var misread = List<Size>()
   for at in 0..@records.books.size {
-    if are_misread(@tag_ids(at), separator) { misread.push(at) }
+    if @is_misread(at, separator) { misread.push(at) }
   }
 
   misread
@@ -217,15 +234,15 @@ pub fn Catalog.misread_books(self, separator: Separator) -> List<Size> {
 
 // A book's row of books.csv.
 pub fn Catalog.book_row(self, at: Size, separator: Separator) -> List<Text> {
+  proved require @can_use(separator)
+
   // It's the row that was read, with the book's new tags as its subjects.
   spec read_cells = @records.sheet.rows[at].cells
   claim result.size == read_cells.size and every column, cell in result {
     column == @records.subjects_column or cell == read_cells[column]
   }
 
-  claim if @misread_books(separator).is_empty() {
-    @spells(result[@records.subjects_column], @moved.new_tags[at], separator)
-  }
+  claim @spells(result[@records.subjects_column], @moved.new_tags[at], separator)
 
   var cells = copy @records.sheet.rows[at].cells
   cells[@records.subjects_column] = @tag_ids(at).join(separator)

@@ -24,7 +24,7 @@ const chunk_bytes = 1 << 16
 
 // It never replaces a folder that has anything in it, so it can't overwrite an input.
 pub fn save(catalog: Catalog, separator: Separator, folder: Path) {
-  proved require catalog.misread_books(separator).is_empty()
+  proved require catalog.can_use(separator)
 
   options = system.TreeOptions {
     max_total_bytes: system.no_limit,
@@ -40,6 +40,8 @@ pub fn save(catalog: Catalog, separator: Separator, folder: Path) {
 }
 
 fn OutputFile.write<E>(self, catalog: Catalog, separator: Separator, add: fn([u8]) fails E) {
+  proved require catalog.can_use(separator)
+
   // Each file that's loaded gets its header and then all of its rows, unescaped.
   claim before csv.Writer.write_row(writer, cells) {
     done = csv.Writer.write_row.calls.size
@@ -87,6 +89,8 @@ fn OutputFile.write<E>(self, catalog: Catalog, separator: Separator, add: fn([u8
 }
 
 fn OutputFile.rows<E>(self, catalog: Catalog, separator: Separator, add_row: fn([Text]) fails E) {
+  proved require catalog.can_use(separator)
+
   match self {
     :tree => {
       add_row(tree_header)
