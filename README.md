@@ -77,6 +77,14 @@ The last three are for spreadsheets, so a cell that could run as a formula gets 
 Read loops.csv first. Routes through a loop are kept like any others, which can add odd tags.
 Striking the mistaken link stops that.
 
+`--separator TEXT` puts TEXT between a book's ids in the `subjects` cells of books.csv, in place of
+`|`. It's used just as it's given, so `--separator "; "` writes `jazz; dance`, and `--separator ","`
+gets the cell quoted. Nothing else changes, and the input is still read with `|`. It's a bad option if:
+- It's empty, or has a line feed or a carriage return in it.
+- The catalog would split one of a book's new ids, as `;` would split `rock;pop`. Each such book is
+  listed by its line. Choose another separator, or change the id. This is only known once the move
+  has been worked out, so it takes nearly as long as a whole run.
+
 It exits with 1 if an input is invalid, and lists the problems by line. It exits with 2 for a bad
 option or a file that can't be read as text, and with 3 if the results can't be saved. If only the
 summary can't be printed, the results are saved, and it exits with 101, or 141 for a closed pipe.
@@ -133,8 +141,9 @@ under no new subject.
   row comes before its children's.
 - Every old id is in tree.csv or has one `see` row, and never both. The `see` and `see also` rows are
   just those described above, and each leads to an id that's in tree.csv.
-- books.csv has every record, in order, with only its subjects changed. Splitting that cell at `|`
-  gives just the ids of the book's new tags.
+- books.csv has every record, in order, with only its subjects changed. Splitting that cell at the
+  separator gives just the ids of the book's new tags, in order. That always holds for `|`. For
+  another separator it's checked on every run, and nothing is saved if it doesn't hold.
 
 The proofs start once a file's rows have been collected, and stop at the rows that the CSV writer
 is given for those four files. They say what a run does if it finishes, and not that it will. Nor do
@@ -144,6 +153,7 @@ they say that no other tree would lose less, which isn't always so. NOTES.md has
 - That each loop's top and each subject's parent are as good as described above, and how ties break.
 - That a strike gives the very same tree, cross-references and books as deleting the link would.
 - That a strike of a missing link and a circle of places are refused, and what each refusal lists.
+- That the separator changes nothing but the `subjects` cells, and what its refusals list.
 - That valid input is accepted, and that a run ends without a panic.
 - Reading the options and the CSV, finding the columns, splitting a cell into ids, and reading a
   book's tag limit.
