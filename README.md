@@ -66,7 +66,7 @@ An empty one is replaced, so it can't be `.` or a link.
 | File | What it holds |
 |-|-|
 | tree.csv | Each surviving subject with its parent and depth, in outline order |
-| cross_references.csv | A `see` from each folded subject to its survivor, and a `see also` from a subject to each surviving narrower one that went elsewhere |
+| cross_references.csv | A `see` from each folded subject to its survivor, and a `see also` from a subject to each of its old children that survives but is no longer below it. A survivor takes over the `see also` rows of the subjects folded into it |
 | books.csv | The records, with their new subjects |
 | freeze.csv | The run's strikes, and then a `place` for each row of tree.csv |
 | browsing.csv | For each old subject, the books found `before` and `after`, those `gained` and `lost`, what they were `lost_to` (such as `struck link\|tag limit`), those `kept_by_added_tags`, and those tagged with it directly |
@@ -103,10 +103,9 @@ summary can't be printed, the results are saved, and it exits with 101, or 141 f
    subjects as it can, and then keeps as many routes as it can.
 
 ## What's proved
-These hold for every thesaurus, set of books and set of decisions. They're about the thesaurus without
-its struck links, and for tops and folding, a placed subject has only the link that it was given.
-Two steps rely on the program's checking its answer. Each time a loop's top is changed, the new tree
-is checked for loops and for what it folds. And every run checks that no placed subject is folded.
+These hold for every run that succeeds, whatever its thesaurus, books and decisions. A struck link
+counts as if it had never been there. In the rules for the tree, a placed subject has only the link
+that it was given.
 
 **The tree**
 - It has no loops, and each unplaced subject's parent was one of its old parents.
@@ -114,40 +113,45 @@ is checked for loops and for what it folds. And every run checks that no placed 
 - A subject is a top only if it had nothing above it, or is the one top of a loop with no way out.
 - A subject is folded only if every way down to it from the chosen tops is over the depth limit.
 
-**The books.** Here, "other tags" are any that fit the book's limit in the chosen tree, and put it
-under no new subject.
+**The books.** A book's "own subjects" are the survivors that its old tags lead to. "Other tags" are
+any that fit its limit in the chosen tree, and put it under no new subject. Another tree might lose
+less, as an example in NOTES.md shows.
 - No book appears under a subject that it couldn't be reached from before.
 - No book has more tags than its limit, a repeated tag, or a tag for a folded subject.
 - A book keeps every route from a surviving subject, if any other tags could.
-- If none could, no other tags would keep all that it keeps and more. Nor would they keep it under
-  more of its own subjects, or under as many of those and more subjects in all.
-- A tag is added only where no other could keep that route, and a book gives up one of its own
-  subjects' tags only when it's at its limit.
+- If none could, it stays under as many of its own subjects as any other tags would allow. Of the
+  tags that do that, it gets those that keep the most routes.
+- A tag is added only if nothing else could keep the book under that subject.
+- A book gives up the tag for one of its own subjects only when it's at its limit.
 
 **The decisions**
 - In a file that's accepted, the strikes and places are just those that its rows give. Each place is
   at the top, or under another subject that's above it once all strikes are made.
 - Each placed subject is in tree.csv with just that parent.
 - No book appears under a subject that it reached only through struck links.
-- If each survivor of a run is placed where it is, with the same strikes and depth limit, then any
-  books give the same survivors, parents and depths. freeze.csv has just those places and strikes.
-  That it's accepted when it's read back, and gives the rows in the same order, is only tested.
+- freeze.csv has just the run's strikes, and a place for each survivor. With the same thesaurus and
+  depth limit, those give the same survivors, parents and depths, whatever the books. A folded subject
+  may still lead to a different survivor. That the file is accepted when it's read back, and gives
+  the rows in the same order, is only tested.
 
 **The rows**
-- In input that's accepted, subjects' ids are unique, and each subject's parents and each book's
-  tags are just those whose ids were found in its row. A subject's id and name, and a book's tag
-  limit, come from its own row too.
+- No two subjects have the same id. A subject's id, name and old parents are just those in its own
+  row of the input, and so are a book's old tags and any limit of its own.
 - tree.csv has one row for each survivor and no others, with its name, parent and depth. A parent's
   row comes before its children's.
 - Every old id is in tree.csv or has one `see` row, and never both. The `see` and `see also` rows are
   just those described above, and each leads to an id that's in tree.csv.
 - books.csv has every record, in order, with only its subjects changed. Splitting that cell at the
-  separator gives just the ids of the book's new tags, in order. That always holds for `|`. For
-  another separator it's checked on every run, and nothing is saved if it doesn't hold.
+  whole separator gives just the ids of the book's new tags, in order. That doesn't cover a loader
+  that splits at part of it, such as at `;` when you gave `"; "`.
 
-The proofs start once a file's rows have been collected, and stop at the rows that the CSV writer
-is given for those four files. They say what a run does if it finishes, and not that it will. Nor do
-they say that no other tree would lose less, which isn't always so. NOTES.md has an example.
+**Where the proofs stop.** They start from the limits, rows and ids as the program has read them, and
+end at the rows that it hands over to be written. Reading and writing are only tested.
+
+Three things hold because the program checks its own answer on every run:
+- Changing a loop's top makes no loop, and folds no subject that could survive.
+- No placed subject is folded. If one would be, nothing is saved.
+- A separator other than `|` splits no id. If it would, nothing is saved. `|` is proved never to.
 
 ## What's only tested
 - That each loop's top and each subject's parent are as good as described above, and how ties break.
@@ -155,8 +159,8 @@ they say that no other tree would lose less, which isn't always so. NOTES.md has
 - That a strike of a missing link and a circle of places are refused, and what each refusal lists.
 - That the separator changes nothing but the `subjects` cells, and what its refusals list.
 - That valid input is accepted, and that a run ends without a panic.
-- Reading the options and the CSV, finding the columns, splitting a cell into ids, and reading a
-  book's tag limit.
+- Reading the options and passing them on, reading the CSV, finding the columns, splitting a cell
+  into ids, and reading a book's tag limit.
 - The headers, the order of the rows in tree.csv and freeze.csv, turning rows into files, and saving
   through a crash or a failing disk.
 - The three reports and the summary.
