@@ -614,3 +614,34 @@ test "the help describes the separator" with scenarios {
     expect run_command("--help").stdout.contains("--separator TEXT  what goes between a book's ids")
   })
 }
+
+test "a second decisions file is refused, so that the first isn't ignored" with scenarios {
+  with_tool(() => {
+    write_file("web.csv", "id,broader\na,\nb,\nc,a|b\n")
+    write_file("books.csv", "id,subjects\nb1,c\n")
+    write_file("d1.csv", "action,id,broader\nstrike,c,b\n")
+    write_file("d2.csv", "action,id,broader\nplace,c,a\n")
+    run = run_command("{command} --decisions d1.csv --decisions d2.csv")
+    expect run.exit_code == 2 and run.stdout == "" and run.stderr.contains("--decisions")
+    expect read_file("new/books.csv") is none
+  })
+}
+
+test "any option that's given twice is refused by name, even with the same value" with scenarios {
+  (name, again) = each(
+    ("--max-depth", "--max-depth 2"),
+    ("--max-tags", "--max-tags=3"),
+    ("--out", "--out other"),
+    ("--out", "-o new"),
+    ("--decisions", "--decisions d.csv"),
+    ("--separator", "--separator ,"),
+  )
+  all_once = "{command} --decisions d.csv --separator ,"
+  with_tool(() => {
+    write_file("d.csv", "action,id,broader\n")
+    run = run_command(each("{all_once} {again}", "{again} {all_once}"))
+    expect run.exit_code == 2 and run.stdout == ""
+    expect run.stderr.contains("{name} was given twice")
+    expect read_file("new/tree.csv") is none and read_file("other/tree.csv") is none
+  })
+}
