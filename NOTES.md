@@ -21,8 +21,8 @@ the link that it was given. No decision excuses a loop, a broken limit or a book
 7. A subject is a top only if it had nothing above it, or is the one top of a loop with no way out.
 8. tree.csv, cross_references.csv and books.csv have just that tree and those tags, and every record.
    Splitting a `subjects` cell at the run's separator gives just that book's tags.
-9. A run that succeeds obeys every decision. Each placed subject is in tree.csv with just that parent,
-   and no book appears under a subject that it reached only through struck links.
+9. A run that succeeds obeys every decision it was given. Each placed subject is in tree.csv with just
+   that parent, and no book appears under a subject that it reached only through struck links.
 10. Given a run's freeze.csv, the same thesaurus and depth limit give the same tree.csv, whatever the
     books and tag limits.
 11. The separator has no bearing on the tree, or on a book's tags and their order. It changes only the

@@ -88,6 +88,7 @@ gets the cell quoted. Nothing else changes, and the input is still read with `|`
 It exits with 1 if an input is invalid, and lists the problems by line. It exits with 2 for a bad
 option or a file that can't be read as text, and with 3 if the results can't be saved. If only the
 summary can't be printed, the results are saved, and it exits with 101, or 141 for a closed pipe.
+Giving an option twice is a bad option, even with the same value, so put all decisions in one file.
 
 ## How it decides
 1. **Loops.** A loop that leads up to another subject hangs from there. One that leads nowhere gets

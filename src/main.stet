@@ -41,7 +41,7 @@ Options is cli.Cli {
 data Stopped { exit_code: u8 }
 
 fn main() -> u8 {
-  options = cli.read<Options>("subject-tree") catch e { return cli.report(e) }
+  options = cli.read<Options>("subject-tree", reject_repeats: true) catch e { return cli.report(e) }
   run(options) catch stopped { return stopped.exit_code }
   0
 }
