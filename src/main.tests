@@ -645,3 +645,33 @@ test "any option that's given twice is refused by name, even with the same value
     expect read_file("new/tree.csv") is none and read_file("other/tree.csv") is none
   })
 }
+
+test "a column called Tag limit gives a book its limit, and keeps its name" with scenarios {
+  with_tool(() => {
+    write_file("web.csv", "id,broader\na,\nb,\nc,a|b\n")
+    write_file("books.csv", "id,subjects,Tag limit,max_tags\nb1,c,1,\nb2,c,,1\n")
+    expect run_command("web.csv books.csv --max-depth 3 --max-tags 3 --out new").stdout == """
+      Subjects: 3 in the tree, 0 folded
+      Loops broken: 0
+      Books: 2 in all, 1 with added tags, 1 with lost routes
+      Tags added: 1
+      Routes: 6 before, 5 after
+        gained: 0
+        kept by added tags: 1
+        lost to the depth limit: 0
+        lost to tag limits: 1
+
+      """
+    expect read_file("new/books.csv") == "id,subjects,Tag limit,max_tags\nb1,c,1,\nb2,c|b,,1\n"
+  })
+}
+
+test "two spellings of tag_limit in one file are invalid" with scenarios {
+  with_tool(() => {
+    write_file("books.csv", "id,subjects,tag-limit,TagLimit\nb1,mt,1,2\n")
+    expect run_command(command) == CommandResult {
+      exit_code: 1,
+      stderr: "subject-tree: books.csv:1: two columns are called tag_limit\n",
+    }
+  })
+}
