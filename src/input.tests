@@ -1,3 +1,5 @@
+import random
+
 const web = "id,name,broader\nmt,\"Therapy, music\", mu | me||mu\nmu,Music,\n me ,Medicine,\n"
 
 fn problems_of(terms: Str, records: Str = "id,subjects\n") -> List<Text> {
@@ -76,4 +78,38 @@ test "every row with the wrong number of cells is listed" {
     "5: a row has a different number of cells than the header",
     "6: a quote isn't closed",
   ]
+}
+
+// Writes the letters in any case, with any spaces, hyphens and underscores around and among them.
+fn any_spelling(edit rng: random.Rng, letters: Str) -> Text {
+  gaps = ["", "", "", "", " ", "-", "_", "\u{a0}", " - ", "__"]
+  var name: Text = gaps[rng.below(gaps.size)]
+  for at in 0..letters.size {
+    letter = letters[at..at + 1]
+    name.add(if rng.below(2) == 0 { letter.upper_ascii() } else { letter })
+    name.add(gaps[rng.below(gaps.size)])
+  }
+
+  name
+}
+
+test "a book's limit comes from the one column that spells taglimit, and no other" (seed: u64) {
+  var rng = random.new(seed)
+  (name, again) = (any_spelling(edit rng, "taglimit"), any_spelling(edit rng, "taglimit"))
+  others = ["taglimits", "tag.limit", "limit", "maxtags", "limittag", "oldtaglimit"].map(
+    letters => any_spelling(edit rng, letters)
+  )
+  for other in others {
+    records = read_records("id,{other},subjects,{name}\nb1,2,mt,1\nb2,2,mt,\n", read_terms(web), 3)
+    expect records.books.map(book => book.tag_limit) == [1, 3]
+    expect records.sheet.header.cells == ["id", other, "subjects", name]
+  }
+
+  expect problems_of(web, "id,{name},subjects,{again}\n") == ["1: two columns are called tag_limit"]
+}
+
+test "no other column's name ignores hyphens, underscores or spaces inside it" {
+  expect problems_of(web, "id,sub-jects\n") == ["1: there's no column called subjects"]
+  expect problems_of("i d,broader\n") == ["1: there's no column called id"]
+  expect read_terms("id,_id,na me,broader\nmu,x,Music,\n").names == ["mu"]
 }
