@@ -14,7 +14,7 @@ the link that it was given. No decision excuses a loop, a broken limit or a book
 1. Every old subject leads to exactly one surviving subject.
 2. The tree has no loops, gives a subject at most one parent, and is no deeper than the depth limit.
 3. No book appears under a subject that it couldn't be reached from before.
-4. No book has more tags than its limit.
+4. No book has more tags than its limit, however its `tag_limit` column is spaced or capitalized.
 5. A book loses a route from a surviving subject only if no tags within its limit could keep them all,
    and then none could keep that route as well as those it has.
 6. A subject is folded away only if every way down to it from a top subject is over the depth limit.
@@ -47,8 +47,9 @@ the link that it was given. No decision excuses a loop, a broken limit or a book
   first listed. It stays there unless another parent is better for its books, or is as good and is
   below the one that it has. A subject with no books never moves.
 - A folded subject stays under that first parent too, so it leads to one of its nearest survivors.
-- Ids are compared exactly, once the spaces around them are trimmed. Column names ignore case, but
-  not spelling, so `tag limit` is just another column.
+- Ids are compared exactly, once the spaces around them are trimmed.
+- In the name of the `tag_limit` column, any white space counts as a space, even a no-break space or a
+  line break. Only `-` counts as a hyphen.
 - Empty entries in a list of ids are skipped. A book may have no subjects, and a file may have no rows.
 - Columns may share a name, unless it's one that the program reads.
 - A file's broken CSV is reported before its other problems, the thesaurus before the books, and the

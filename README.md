@@ -31,6 +31,11 @@ The files are UTF-8 CSV with a header row, and have `|` between the ids in a cel
 | The books | `id`, `subjects`, and perhaps `tag_limit`, which replaces `--max-tags` where it isn't blank | copied unchanged |
 | `--decisions FILE`, which is optional | `action`, `id` and `broader` | ignored |
 
+Column names ignore case, and the spaces around them. `tag_limit` also ignores spaces, hyphens and
+underscores anywhere, so it may be `Tag limit` or `TagLimit`, and two such columns are invalid. Any
+other spelling, such as `tag limits` or `max_tags`, is just another column. books.csv keeps the
+header as it was written.
+
 ## Decisions
 ```
 action,id,broader

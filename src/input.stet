@@ -232,12 +232,20 @@ pub fn Sheet.read(text: Str) -> Sheet {
 }
 
 fn Sheet.column(self, name: Str) -> Size? {
-  names = @header.cells.map(cell => unicode.trim(cell).lower_ascii())
+  names = @header.cells.map(cell => column_name(cell))
   if names.count(other => other == name) > 1 {
     fail invalid(@header.line, "two columns are called {name}")
   }
 
   names.find_where(other => other == name)
+}
+
+// The name that a header's cell goes by. Only tag_limit has other spellings, since it's optional
+// and missing it would break a book's limit without a word.
+fn column_name(cell: Str) -> Text {
+  name = unicode.trim(cell).lower_ascii()
+  letters = name.char_list().filter(it => not it.is_space() and it != '-' and it != '_')
+  if letters == "taglimit".char_list() { "tag_limit" } else { name }
 }
 
 pub fn Sheet.required_column(self, name: Str) -> Size {
