@@ -675,3 +675,39 @@ test "two spellings of tag_limit in one file are invalid" with scenarios {
     }
   })
 }
+
+fn write_rock_catalog(subjects: Str) {
+  write_file("web.csv", "id,broader\njazz,\nrock;pop,\n\"rock,roll\",\nbop;cool,jazz\n")
+  write_file("books.csv", "id,subjects,tag_limit\n{subjects}")
+}
+
+test "a semicolon with a space is refused if the semicolon would split an id" with scenarios {
+  with_tool(() => {
+    write_rock_catalog("b1,jazz,\nb2,rock;pop|jazz,\n")
+    expect run_with_separator("; ", "--max-depth 1 --max-tags 3") == CommandResult {
+      exit_code: 2,
+      stderr: "subject-tree: books.csv:3: --separator \"; \" would split an id in \"rock;pop|jazz\"\n",
+    }
+
+    expect read_file("new/books.csv") is none
+  })
+}
+
+test "an id may hold the other mark, or this one if it's folded or on no book" with scenarios {
+  with_tool(() => {
+    write_rock_catalog("b1,\"rock,roll|bop;cool\",\n")
+    expect run_with_separator(" ; ", "--max-depth 1 --max-tags 3").stdout == """
+      Subjects: 3 in the tree, 1 folded
+      Loops broken: 0
+      Books: 1 in all, 0 with added tags, 1 with lost routes
+      Tags added: 0
+      Routes: 3 before, 2 after
+        gained: 0
+        kept by added tags: 0
+        lost to the depth limit: 1
+        lost to tag limits: 0
+
+      """
+    expect read_file("new/books.csv") == "id,subjects,tag_limit\nb1,\"rock,roll ; jazz\",\n"
+  })
+}
