@@ -244,6 +244,12 @@ pub fn Catalog.book_row(self, at: Size, separator: Separator) -> List<Text> {
 
   claim @spells(result[@records.subjects_column], @moved.new_tags[at], separator)
 
+  // A loader that splits at a ; or a , and trims the spaces around it finds no such mark in an id.
+  spec mark = separator.trim_chars(" ")
+  claim if mark == ";" or mark == "," {
+    every tag in @moved.new_tags[at] { not @terms.ids[tag].contains(mark) }
+  }
+
   var cells = copy @records.sheet.rows[at].cells
   cells[@records.subjects_column] = @tag_ids(at).join(separator)
   cells

@@ -305,3 +305,34 @@ test "a separator changes only what's between a book's ids" (seed: u64, is_large
     }
   })
 }
+
+type Mark = semicolon | comma
+type Padding = Int where 0 <= it <= 2
+
+test "a loader that splits at the mark and trims finds just each book's tags" (
+  seed: u64,
+  kind: Mark,
+  before: Padding,
+  after: Padding,
+) with scenarios {
+  world = World.small(seed)
+  mark = if kind == :semicolon { ";" } else { "," }
+  separator = " ".repeat(before) + mark + " ".repeat(after)
+  scenarios.run(tool.main, autostart: false, () => {
+    world.write_files()
+    expect run_command(world.command("--out plain")).exit_code == 0
+    tags = saved_rows("books", "plain").map(row => row[2].split_text("|").map(id => "{id}"))
+    bare = run_command(world.command("--out bare --separator '{mark}'"))
+    run = run_command(world.command("--out new --separator '{separator}'"))
+    if run.exit_code == 0 {
+      expect saved_rows("books").map(row => row[2].split_text(mark).map(id => "{id.trim()}"))
+        == tags
+    } else {
+      expect read_file("new/books.csv") is none
+    }
+
+    expect run.exit_code == bare.exit_code
+    expect run.stderr
+      == bare.stderr.replace("--separator \"{mark}\"", "--separator \"{separator}\"")
+  })
+}
