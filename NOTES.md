@@ -1,10 +1,7 @@
 # Notes
 
 ## Open questions
-- **What should happen when an id holds the `--separator`?** The ticket doesn't say, and wants a cell
-  with one id left as it is. But with `--separator ","`, the catalog would load a book that's tagged
-  `rock,pop` under `rock` and `pop`, against rules 3 and 8. So for now such a run is refused as a bad
-  option. If the loader has a way to escape an id, that could be written instead.
+None.
 
 ## Rules that must always hold
 A book has a *route* from a subject if browsing that subject, with all that's below it, finds the book.
@@ -20,7 +17,8 @@ the link that it was given. No decision excuses a loop, a broken limit or a book
 6. A subject is folded away only if every way down to it from a top subject is over the depth limit.
 7. A subject is a top only if it had nothing above it, or is the one top of a loop with no way out.
 8. tree.csv, cross_references.csv and books.csv have just that tree and those tags, and every record.
-   Splitting a `subjects` cell at the run's separator gives just that book's tags.
+   Splitting a `subjects` cell at the run's separator gives just that book's tags. If that's one `;`
+   or `,` with spaces around it, so does splitting at the mark and trimming. No id is ever escaped.
 9. A run that succeeds obeys every decision it was given. Each placed subject is in tree.csv with just
    that parent, and no book appears under a subject that it reached only through struck links.
 10. Given a run's freeze.csv, the same thesaurus and depth limit give the same tree.csv, whatever the
@@ -68,6 +66,6 @@ the link that it was given. No decision excuses a loop, a broken limit or a book
   of them when the books change.
 - A separator is refused only if a cell that would be saved doesn't split back into its ids. An id
   that holds it does no harm if it's folded, or is on no book.
-- A loader is taken to split at the whole separator, from the left. So `"; "` is accepted with the id
-  `a;b`, and `::` is refused where `a:` comes before another id.
+- A loader is taken to split from the left, so `::` is refused where `a:` comes before another id.
+- Only plain spaces count as the spaces around a `;` or `,`. With a tab, it's another separator.
 - The argument after `--separator` is its TEXT even if it starts with a dash. It has to be UTF-8.

@@ -90,6 +90,10 @@ gets the cell quoted. Nothing else changes, and the input is still read with `|`
   listed by its line. Choose another separator, or change the id. This is only known once the move
   has been worked out, so it takes nearly as long as a whole run.
 
+Many loaders split at `;` or `,` and trim. So one of those with spaces before or after it, such as
+`"; "`, is refused whenever the bare mark would be. Any other separator is only checked as a whole:
+`" / "` is accepted with the id `AC/DC`, which a loader that splits at `/` would misread.
+
 It exits with 1 if an input is invalid, and lists the problems by line. It exits with 2 for a bad
 option or a file that can't be read as text, and with 3 if the results can't be saved. If only the
 summary can't be printed, the results are saved, and it exits with 101, or 141 for a closed pipe.
@@ -148,8 +152,9 @@ less, as an example in NOTES.md shows.
 - Every old id is in tree.csv or has one `see` row, and never both. The `see` and `see also` rows are
   just those described above, and each leads to an id that's in tree.csv.
 - books.csv has every record, in order, with only its subjects changed. Splitting that cell at the
-  whole separator gives just the ids of the book's new tags, in order. That doesn't cover a loader
-  that splits at part of it, such as at `;` when you gave `"; "`.
+  whole separator gives just the ids of the book's new tags, in order. If the separator is one `;`
+  or `,` with spaces around it, none of those ids holds that mark. Nothing covers a loader that splits
+  at part of any other separator.
 
 **Where the proofs stop.** They start from the limits, rows and ids as the program has read them, and
 end at the rows that it hands over to be written. Reading and writing are only tested.
@@ -157,13 +162,16 @@ end at the rows that it hands over to be written. Reading and writing are only t
 Three things hold because the program checks its own answer on every run:
 - Changing a loop's top makes no loop, and folds no subject that could survive.
 - No placed subject is folded. If one would be, nothing is saved.
-- A separator other than `|` splits no id. If it would, nothing is saved. `|` is proved never to.
+- A separator other than `|` splits no id, and nor does the bare `;` or `,` of one with spaces around
+  it. If it would, nothing is saved. `|` is proved never to.
 
 ## What's only tested
 - That each loop's top and each subject's parent are as good as described above, and how ties break.
 - That a strike gives the very same tree, cross-references and books as deleting the link would.
 - That a strike of a missing link and a circle of places are refused, and what each refusal lists.
 - That the separator changes nothing but the `subjects` cells, and what its refusals list.
+- That `"; "` and the like are refused for the same books as the bare mark, and that splitting at the
+  mark and trimming gives back a book's ids.
 - That valid input is accepted, and that a run ends without a panic.
 - Reading the options and passing them on, reading the CSV, finding the columns, splitting a cell
   into ids, and reading a book's tag limit.

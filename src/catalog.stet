@@ -194,9 +194,18 @@ spec fn Catalog.spells(self, cell: [u8], tags: [Subject], separator: Separator) 
     and every at, tag in tags { @moved.tree.survives(tag) and ids[at] == @terms.ids[tag] }
 }
 
+// Whether it's safe to split at just the separator's ; or , and then trim the spaces around it.
+spec fn Catalog.avoids_mark(self, tags: [Subject], separator: Separator) -> Bool {
+  mark = separator.trim_chars(" ")
+  if mark == ";" or mark == "," {
+    every tag in tags { not @terms.ids[tag].contains(mark) }
+  }
+}
+
 spec fn Catalog.reads_back(self, at: Int, separator: Separator) -> Bool {
   tags = @moved.new_tags[at]
   @spells(tags.map(tag => @terms.ids[tag]).join(separator), tags, separator)
+    and @avoids_mark(tags, separator)
 }
 
 // Whether every book's ids can be told apart, with this between them.
@@ -209,12 +218,14 @@ pub fn Catalog.tag_ids(self, at: Size) -> List<Str> {
 }
 
 // Whether a loader would find other ids in the book's cell than were put there. That happens if one
-// holds the separator, or runs into it, as when "a:" comes before "::".
+// holds the separator, or runs into it, as when "a:" comes before "::". A loader may
+// split at a bare ; or , and trim, so spaces around one of those don't protect an id that holds it.
 fn Catalog.is_misread(self, at: Size, separator: Separator) -> Bool {
   claim result != @reads_back(at, separator)
   claim if separator == "|" { not result }
 
-  ids = @tag_ids(at)
+  (ids, mark) = (@tag_ids(at), separator.trim_chars(" "))
+  if (mark == ";" or mark == ",") and ids.any(id => id.contains(mark)) { return true }
   not ids.is_empty() and ids.join(separator).split_text(separator) != ids
 }
 
@@ -243,12 +254,7 @@ pub fn Catalog.book_row(self, at: Size, separator: Separator) -> List<Text> {
   }
 
   claim @spells(result[@records.subjects_column], @moved.new_tags[at], separator)
-
-  // A loader that splits at a ; or a , and trims the spaces around it finds no such mark in an id.
-  spec mark = separator.trim_chars(" ")
-  claim if mark == ";" or mark == "," {
-    every tag in @moved.new_tags[at] { not @terms.ids[tag].contains(mark) }
-  }
+  claim @avoids_mark(@moved.new_tags[at], separator)
 
   var cells = copy @records.sheet.rows[at].cells
   cells[@records.subjects_column] = @tag_ids(at).join(separator)

@@ -589,11 +589,15 @@ test "a separator that would split a saved id is refused, with each such book" w
 
 test "an id may hold the separator if it's folded or on no book, or hold a part of it"
     with scenarios {
+  separator = each(";;", "; ;", ";\t", " / ")
   with_tool(() => {
-    write_file("web.csv", "id,broader\nrock,\nr;b,\nhard; fast,rock\nun; used,\n")
-    write_file("books.csv", "id,subjects\nb1,hard; fast|r;b\n")
-    expect run_with_separator("; ", "--max-depth 1 --max-tags 3").exit_code == 0
-    expect read_file("new/books.csv") == "id,subjects\nb1,rock; r;b\n"
+    write_file(
+      "web.csv",
+      "id,broader\nrock,\nr;b/x,\nhard{separator}fast,rock\nun{separator}used,\n",
+    )
+    write_file("books.csv", "id,subjects\nb1,hard{separator}fast|r;b/x\n")
+    expect run_with_separator(separator, "--max-depth 1 --max-tags 3").exit_code == 0
+    expect read_file("new/books.csv") == "id,subjects\nb1,rock{separator}r;b/x\n"
   })
 }
 
