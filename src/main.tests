@@ -715,3 +715,17 @@ test "an id may hold the other mark, or this one if it's folded or on no book" w
     expect read_file("new/books.csv") == "id,subjects,tag_limit\nb1,\"rock,roll ; jazz\",\n"
   })
 }
+
+test "a full folder is refused before a place is found to be too deep" with scenarios {
+  with_tool(() => {
+    write_file("web.csv", "id,broader\na,\nb,a\nc,b\n")
+    write_file("books.csv", "id,subjects\nb1,c\n")
+    write_file("new/keep.txt", "an earlier run\n")
+    expect run_with_decisions("place,c,b\n", max_tags: 3) == CommandResult {
+      exit_code: 3,
+      stderr: "subject-tree: can't save the results in new: it already exists\n",
+    }
+
+    expect read_file("new/keep.txt") == "an earlier run\n"
+  })
+}
