@@ -1,8 +1,11 @@
 // These tests run the real main on a simulated machine.
+import file_details
+import io
 import shlex
 import system
 import server/scenarios {
-  CommandResult, check_all_or_nothing, check_concurrent, read_file, run_command, write_file,
+  CommandResult, check_all_or_nothing, check_concurrent, main_host, read_file, run_command,
+  write_file,
 }
 
 const web = "id,broader\ndrums,mt\nmt,music|medicine\nmusic,\nmedicine,\n"
@@ -727,5 +730,85 @@ test "a full folder is refused before a place is found to be too deep" with scen
     }
 
     expect read_file("new/keep.txt") == "an earlier run\n"
+  })
+}
+
+// The ways that a run can be refused for something other than --out.
+table Fault    | options: Str             | exit_code: Int | needs_the_move: Bool {
+  bad_option   | "--separator ''"         | 2              | false
+  missing_file | "--decisions gone.csv"   | 2              | false
+  circle       | "--decisions circle.csv" | 1              | false
+  deep_place   | "--decisions deep.csv"   | 1              | true
+  split_id     | "--separator ';'"        | 2              | true
+}
+
+fn write_faults_and_folders() {
+  write_file("web.csv", "id,broader\na;z,\nb,a;z|c\nc,b\n")
+  write_file("books.csv", "id,subjects\nb1,a;z\n")
+  write_file("circle.csv", "action,id,broader\nplace,b,c\nplace,c,b\n")
+  write_file("deep.csv", "action,id,broader\nplace,c,b\n")
+  write_file("full/books.csv", "precious")
+  write_file("hidden/.keep", "")
+  write_file("file", "")
+  main_host().run_function(() => {
+    io.make_folders("empty")
+    io.make_folders("nested/empty")
+    file_details.make_symlink("empty", "link")
+    file_details.make_symlink("gone", "dangling")
+  })
+}
+
+fn run_into(out: Str, options: Str = "") -> CommandResult {
+  run_command("web.csv books.csv --max-depth 2 --max-tags 2 --out {out} {options}")
+}
+
+// This counts even a change that's undone later.
+fn disk_changes() -> Int { main_host().edit_disk(disk => disk.changes_tried) }
+
+test "an unusable --out is refused after the inputs and before the move, with nothing touched"
+    with scenarios {
+  (out, reason) = each(
+    ("full", "it already exists"),
+    ("full/", "it already exists"),
+    ("hidden", "it already exists"),
+    ("nested", "it already exists"),
+    ("file", "it already exists"),
+    ("link", "it already exists"),
+    ("link/", "it already exists"),
+    ("dangling", "it already exists"),
+    ("gone/new", "no such file or folder"),
+    ("gone/new/", "no such file or folder"),
+    ("dangling/new", "no such file or folder"),
+    ("file/new", "it isn't a folder"),
+  )
+  with_tool(() => {
+    write_faults_and_folders()
+    before = disk_changes()
+    refusal = CommandResult {
+      exit_code: 3,
+      stderr: "subject-tree: can't save the results in {out}: {reason}\n",
+    }
+
+    expect run_into(out) == refusal
+    for fault in Fault.all {
+      run = run_into(out, fault.options)
+      expect if fault.needs_the_move { run == refusal } else { run.exit_code == fault.exit_code }
+    }
+
+    expect disk_changes() == before
+  })
+}
+
+test "a usable --out is accepted, and isn't touched by a run that's refused" with scenarios {
+  out = each("new", "new/", "empty", "empty/", "full/new", "link/new", "nested/../new")
+  with_tool(() => {
+    write_faults_and_folders()
+    before = disk_changes()
+    for fault in Fault.all {
+      expect run_into(out, fault.options).exit_code == fault.exit_code
+    }
+
+    expect disk_changes() == before
+    expect run_into(out).exit_code == 0 and disk_changes() > before
   })
 }
