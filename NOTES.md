@@ -25,6 +25,7 @@ the link that it was given. No decision excuses a loop, a broken limit or a book
     books and tag limits.
 11. The separator has no bearing on the tree, or on a book's tags and their order. It changes only the
     `subjects` cells of books.csv, and `|` gives the same files and summary as no `--separator`.
+12. A refused run leaves `--out` and the folder around it as they were.
 
 ## Other rules
 - A loss is judged in the chosen tree. The search stops when no change of one subject's parent, or of
@@ -51,7 +52,7 @@ the link that it was given. No decision excuses a loop, a broken limit or a book
 - Empty entries in a list of ids are skipped. A book may have no subjects, and a file may have no rows.
 - Columns may share a name, unless it's one that the program reads.
 - A file's broken CSV is reported before its other problems, the thesaurus before the books, and the
-  books before the decisions.
+  books before the decisions. An unusable `--out` comes next, and then a too-deep place or a split id.
 - A decision's `broader` is one id, and not a list. A subject can't be placed under itself, even if
   it lists itself.
 - Every row with a mistake of its own is listed, even a repeated one. A place that's in a circle, or

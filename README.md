@@ -66,7 +66,10 @@ and depth limit then give the same tree.csv, whatever the books and tag limits.
 
 ## Output
 `--out` names a new or empty folder, inside one that exists. It gets all of these files, or none.
-An empty one is replaced, so it can't be `.` or a link.
+An empty one is replaced, so it can't be `.` or a link. A full folder, a file, a link or a missing
+parent is refused once the inputs have been found valid, before the move is worked out. Other trouble,
+such as a full disk, a parent that you can't write to or an empty folder that's someone else's, only
+shows when the results are saved.
 
 | File | What it holds |
 |-|-|
@@ -156,6 +159,9 @@ less, as an example in NOTES.md shows.
   or `,` with spaces around it, none of those ids holds that mark. Nothing covers a loader that splits
   at part of any other separator.
 
+Whether or not a run succeeds, it changes nothing on the disk except by saving the results. One that's
+refused for an option, an input, a place or the separator never starts to save.
+
 **Where the proofs stop.** They start from the limits, rows and ids as the program has read them, and
 end at the rows that it hands over to be written. Reading and writing are only tested.
 
@@ -177,6 +183,7 @@ Three things hold because the program checks its own answer on every run:
   into ids, and reading a book's tag limit.
 - The headers, the order of the rows in tree.csv and freeze.csv, turning rows into files, and saving
   through a crash or a failing disk.
+- Which `--out` is refused before the move, and that a save that fails leaves nothing behind.
 - The three reports and the summary.
 
 The choices are compared with a slow model on 3,500 random catalogs, of up to 60 subjects and a depth

@@ -1,6 +1,7 @@
 // subject-tree THESAURUS BOOKS --max-depth N --max-tags N --out FOLDER [--decisions FILE]
 //   [--separator TEXT]
 import cli
+import error
 import io
 import system
 import ./catalog { Catalog, Separator }
@@ -47,6 +48,13 @@ fn main() -> u8 {
 }
 
 fn run(options: Options) {
+  // No move is worked out for a folder that hasn't been checked.
+  claim before Catalog.new(_, _, _, _) { output.check_folder returned _ }
+
+  // Only the save changes the disk, and once it's begun, nothing else can refuse the run.
+  claim never uses files except [files.read, output.save]
+  claim if fails and output.save called { output.save failed _ }
+
   separator = read_separator(options.separator?.text() else input.id_separator)
   terms = load(options.thesaurus, text => input.read_terms(text))
   var records = load(options.books, text => input.read_records(text, terms, options.max_tags))
@@ -56,16 +64,15 @@ fn run(options: Options) {
     Decisions.empty(terms.thesaurus)
   }
 
+  output.check_folder(options.out.path()) catch e { fail not_saved(options.out, e) }
+
   decided.mend(edit records)
   catalog = Catalog(terms, records, decided, options.max_depth) catch invalid {
     fail refuse(options.decisions else panic("only a decision can be refused here"), invalid)
   }
 
   refuse_misread_books(catalog, separator, options.books)
-  output.save(catalog, separator, options.out.path()) catch e {
-    complain("can't save the results in {options.out.text()}: {e}")
-    fail Stopped { exit_code: exit_not_saved }
-  }
+  output.save(catalog, separator, options.out.path()) catch e { fail not_saved(options.out, e) }
 
   for line in reports.summary(catalog, shows_decisions: options.decisions is not none) {
     Console.print(line)
@@ -106,6 +113,11 @@ fn load<T: Owned>(file: cli.File, parse: fn(Str) -> T fails input.Invalid) -> T 
 fn refuse(file: cli.File, invalid: input.Invalid) -> Stopped {
   for problem in invalid.problems { complain("{file.text()}:{problem.line}: {problem.message}") }
   Stopped { exit_code: exit_invalid_input }
+}
+
+fn not_saved(folder: cli.File, reason: error.Error) -> Stopped {
+  complain("can't save the results in {folder.text()}: {reason}")
+  Stopped { exit_code: exit_not_saved }
 }
 
 fn complain(message: Str) { io.print_error("subject-tree: {message}") }

@@ -812,3 +812,15 @@ test "a usable --out is accepted, and isn't touched by a run that's refused" wit
     expect run_into(out).exit_code == 0 and disk_changes() > before
   })
 }
+
+test "a save that runs out of space leaves nothing behind" with scenarios {
+  out = each("new", "empty")
+  with_tool(() => {
+    write_faults_and_folders()
+    before = main_host().run_function(() => io.list_names("."))
+    main_host().edit_disk(disk => { disk.free_bytes = 100 })
+    expect run_into(out).exit_code == 3
+    expect main_host().run_function(() => io.list_names(".")) == before
+    expect main_host().run_function(() => io.list_names("empty")).is_empty()
+  })
+}

@@ -1,7 +1,10 @@
 // Saves the results, as a folder that appears whole or not at all.
 import csv
+import file_details
 import file_trees
+import io
 import system
+import unix { FileInfo }
 import ./catalog { Catalog, Separator }
 import ./reports { browsing_rows, loop_rows, loss_rows }
 
@@ -21,6 +24,20 @@ const tree_header: List<Text> = ["id", "name", "parent", "depth"]
 const references_header: List<Text> = ["from", "from_name", "kind", "to", "to_name"]
 const freeze_header: List<Text> = ["action", "id", "broader", "name"]
 const chunk_bytes = 1 << 16
+
+// Fails as `save` would if the name is taken, or its parent is missing. It only looks, so the
+// folder may still be taken before `save`, which checks again.
+pub fn check_folder(folder: Path) {
+  // The limits don't list the parent, so it can't be looked at by its own name.
+  if FileInfo.open_parent(folder, :read) is :failed(reason) { fail reason.error() }
+  taken = is_taken(folder) catch e { fail e.error() }
+  if taken { fail system.FsError.exists.error() }
+}
+
+fn is_taken(folder: Path) -> Bool {
+  found = file_details.metadata(folder, follow: false) else return false
+  found.kind != :folder or not io.list_names(folder).is_empty()
+}
 
 // It never replaces a folder that has anything in it, so it can't overwrite an input.
 pub fn save(catalog: Catalog, separator: Separator, folder: Path) {
