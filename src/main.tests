@@ -824,3 +824,60 @@ test "a save that runs out of space leaves nothing behind" with scenarios {
     expect main_host().run_function(() => io.list_names("empty")).is_empty()
   })
 }
+
+const science = "science,lasers\nphysics,science\nbiology,science\noptics,physics\n"
+  + "lasers,optics|technology\ntechnology,\n"
+
+test "the summary names a loop that folds a discipline, until it's mended" with scenarios {
+  mend = each("strike,science,lasers\n", "place,science,\n")
+  with_tool(() => {
+    write_file("web.csv", "id,broader\n{science}")
+    write_file("books.csv", "id,subjects,tag_limit\nb1,biology,\nb2,physics,\nb3,lasers,\n")
+    expect run_command("web.csv books.csv --max-depth 3 --max-tags 3 --out first").stdout == """
+      Subjects: 3 in the tree, 3 folded
+      Loops broken: 1
+        check the loop at "science": 3 folded in or below it
+      Books: 3 in all, 1 with added tags, 3 with lost routes
+      Tags added: 1
+      Routes: 16 before, 9 after
+        gained: 0
+        kept by added tags: 1
+        lost to the depth limit: 7
+        lost to tag limits: 0
+
+      """
+    expect run_with_decisions(mend, 3, 3).stdout
+      .starts_with("Subjects: 6 in the tree, 0 folded\nLoops broken: 1\nDecisions: ")
+  })
+}
+
+test "loops to check are listed by what they fold, and then in the file's order" with scenarios {
+  with_tool(() => {
+    write_file(
+      "web.csv",
+      "id,broader\narts,\nmusic,arts\nmeter,rhythm\nrhythm,music|meter\ndrums,music|drums\n"
+        + "bongos,drums\nlaw,courts\ncourts,law|arts\nappeals,courts\nwrits,appeals\n"
+        + "dance,arts|ballet\nballet,dance\npointe,ballet\nharmony,music|chords\nchords,harmony\n"
+        + science,
+    )
+    write_file("books.csv", "id,subjects,tag_limit\nb1,biology,\nb2,bongos,\nb3,pointe,\n")
+    rows = "place,law,\nstrike,dance,ballet\nplace,harmony,music\n"
+    expect run_with_decisions(rows, 3, 3).stdout == """
+      Subjects: 13 in the tree, 8 folded
+      Loops broken: 6
+        check the loop at "science": 3 folded in or below it
+        check the loop at "meter": 1 folded in or below it
+        check the loop at "harmony": 1 folded in or below it
+      Decisions: 1 struck, 2 placed
+      Books: 3 in all, 0 with added tags, 3 with lost routes
+      Tags added: 0
+      Routes: 14 before, 9 after
+        gained: 0
+        kept by added tags: 0
+        lost to the depth limit: 5
+        lost to tag limits: 0
+        lost to struck links: 0
+
+      """
+  })
+}
