@@ -336,3 +336,43 @@ test "a loader that splits at the mark and trims finds just each book's tags" (
       == bare.stderr.replace("--separator \"{mark}\"", "--separator \"{separator}\"")
   })
 }
+
+// The summary's warnings, worked out slowly from the unstruck links and the saved tree.
+fn World.loop_warnings(self, folder: Str) -> List<Text> {
+  tree = Map.of(saved_rows("tree", folder), row => (@subject_of(row[0]), row[2]))
+  higher = @subjects().map(subject => above(@broader, [subject]))
+  var warnings = List<(Int, Text)>()
+  for subject in @subjects() {
+    members = @subjects().filter(it => higher[subject].has(it) and higher[it].has(subject))
+    if members.size < 2 or members[0] != subject { continue }
+    if members.any(it => tree.get(it) == "") { continue }
+    count = @subjects().count(it => not tree.has(it) and higher[it].has(subject))
+    id = id_of(subject).replace("\r", "\u{fffd}").replace("\n", "\u{fffd}")
+    if count > 0 {
+      warnings.push((count, "  check the loop at \"{id}\": {count} folded in or below it"))
+    }
+  }
+
+  warnings.sorted_by(((count, _)) => -count).map(((_, line)) => line)
+}
+
+fn warnings_in(summary: Str) -> List<Text> {
+  lines = summary.lines()[2..]
+  lines[..lines.find_where(line => not line.starts_with(" ")) else panic("it ends early")].map(
+    line => "{line}"
+  )
+}
+
+test "the summary warns of just the loops that have no top and fold something" (
+  seed: u64,
+  is_large: Bool,
+) with scenarios {
+  given = if is_large { World.large(seed) } else { World.small(seed) }
+  scenarios.run(tool.main, autostart: false, () => {
+    world = given.run_decided(seed)
+    decided = run_command(given.command("--decisions d.csv --out decided"))
+    expect warnings_in(decided.stdout) == world.loop_warnings("decided")
+    plain = run_command(given.command("--out plain"))
+    expect warnings_in(plain.stdout) == given.loop_warnings("plain")
+  })
+}
