@@ -41,6 +41,9 @@ the link that it was given. No decision excuses a loop, a broken limit or a book
 - Between tags that would keep equally much, the one nearest the book's old tags wins.
 - Between a loop's tops that would fold equally little, the one where the most books come into the
   loop wins, and then the first in the file. It only gives way to save routes, and not to save tags.
+- Places don't change what a loop is, or what's below it, for the summary's warnings. So a loop that's
+  been placed under a parent is still listed. Equal counts go in the thesaurus's order.
+- A warning shows a control character in an id as U+FFFD, so that it stays on one line.
 - A subject whose only broader subject is itself is a top.
 - A subject starts under its shallowest parent: of several, the one with the most books, and then the
   first listed. It stays there unless another parent is better for its books, or is as good and is

@@ -10,6 +10,7 @@ that browsing still finds them. Editors can overrule it, and freeze a tree that 
 ```
 Subjects: 8 in the tree, 1 folded
 Loops broken: 1
+  check the loop at "rhythm": 1 folded in or below it
 Books: 6 in all, 3 with added tags, 3 with lost routes
 Tags added: 4
 Routes: 30 before, 26 after
@@ -115,6 +116,22 @@ Giving an option twice is a bad option, even with the same value, so put all dec
    old tag that a narrower one implies. If they still don't fit, it stays under as many of its own
    subjects as it can, and then keeps as many routes as it can.
 
+### A mistaken link can fold a whole discipline
+The input can't show which of a loop's links is the mistake, so that link may be kept and a true one
+cut. Say that lasers is under both optics and technology, and that science is under lasers by mistake.
+Science is then hung under lasers, what's below it is folded, and the losses are put down to the depth
+limit. So the summary warns, with the largest count first:
+
+    check the loop at "science": 3 folded in or below it
+
+A loop here is two or more subjects that all lead up to one another once strikes are made, and goes
+by the id that's first in the thesaurus. It's listed if none of its subjects is a top, and any folded
+subject is in it or leads up to it. One subject may count for several loops.
+
+Find the loop's links in loops.csv. `strike,science,lasers` mends it, and drops the false routes too.
+`place,science,` makes science a top, and keeps those routes, by added tags if need be. The count isn't
+what a mend would save, since some of those subjects may be too deep anyway.
+
 ## What's proved
 These hold for every run that succeeds, whatever its thesaurus, books and decisions. A struck link
 counts as if it had never been there. In the rules for the tree, a placed subject has only the link
@@ -184,7 +201,7 @@ Three things hold because the program checks its own answer on every run:
 - The headers, the order of the rows in tree.csv and freeze.csv, turning rows into files, and saving
   through a crash or a failing disk.
 - Which `--out` is refused before the move, and that a save that fails leaves nothing behind.
-- The three reports and the summary.
+- The three reports and the summary, with its warnings about loops.
 
 The choices are compared with a slow model on 3,500 random catalogs, of up to 60 subjects and a depth
 limit of up to 12, and on 1,200 of them again with places. The rules are also checked from the saved

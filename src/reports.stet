@@ -1,8 +1,9 @@
 // The reports that tell a librarian what the move did. They compare with the thesaurus as it was
 // given, struck links and all.
+import printf
 import ./catalog { Catalog }
 import ./effects { Cause, LostRoute, lost_routes }
-import ./loops { LoopLink, loop_links }
+import ./loops { LoopLink, loop_links, suspect_loops }
 import ./thesaurus { Link }
 
 pub fn browsing_rows<E>(catalog: Catalog, add_row: fn([Text]) fails E) {
@@ -70,6 +71,14 @@ pub fn summary(catalog: Catalog, shows_decisions: Bool) -> List<Text> {
   var lines: List<Text> = [
     "Subjects: {terms.ids.size - folded} in the tree, {folded} folded",
     "Loops broken: {loop_links(terms.thesaurus).last()?.number else 0}",
+  ]
+
+  lines.append(loop_warnings(catalog))
+  if shows_decisions {
+    lines.push("Decisions: {decisions.strikes.size} struck, {decisions.places.size} placed")
+  }
+
+  lines.append([
     "Books: {records.books.size} in all, {effects.books_added_to} with added tags, "
       + "{effects.books_with_losses} with lost routes",
     "Tags added: {effects.tags_added}",
@@ -78,12 +87,18 @@ pub fn summary(catalog: Catalog, shows_decisions: Bool) -> List<Text> {
     "  kept by added tags: {counts.sum(it => it.kept_by_added_tags)}",
     "  lost to the depth limit: {effects.routes_lost_to(moved.tree, :depth_limit)}",
     "  lost to tag limits: {effects.routes_lost_to(moved.tree, :tag_limit)}",
-  ]
+  ])
 
   if shows_decisions {
-    lines.insert(2, "Decisions: {decisions.strikes.size} struck, {decisions.places.size} placed")
     lines.push("  lost to struck links: {effects.routes_lost_to(moved.tree, :struck_link)}")
   }
 
   lines
+}
+
+fn loop_warnings(catalog: Catalog) -> List<Text> {
+  suspect_loops(catalog.decisions.mended, catalog.moved.tree).map(suspect => {
+    id = printf.replace_control_chars(catalog.terms.ids[suspect.first])
+    "  check the loop at \"{id}\": {suspect.folded} folded in or below it"
+  })
 }

@@ -6,6 +6,7 @@ example=$(dirname "$0")/../example
 run() { "$PROGRAM" "$example/thesaurus.csv" "$example/books.csv" --max-depth 3 --max-tags 3 "$@"; }
 
 run --out new > summary
+grep -qx '  check the loop at "rhythm": 1 folded in or below it' summary
 grep -qx 'Routes: 30 before, 26 after' summary
 diff - new/books.csv <<'END'
 id,title,subjects,tag_limit
