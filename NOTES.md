@@ -68,8 +68,8 @@ the link that it was given. No decision excuses a loop, a broken limit or a book
   another way. loops.csv still marks the link `struck`.
 - freeze.csv fixes tree.csv alone. A folded subject with several nearest survivors may lead to another
   of them when the books change.
-- A separator is refused only if a cell that would be saved doesn't split back into its ids. An id
-  that holds it does no harm if it's folded, or is on no book.
+- A separator is judged by the cells that would be saved. An id that holds it, or its `;` or `,`, does
+  no harm if it's folded, or is on no book.
 - A loader is taken to split from the left, so `::` is refused where `a:` comes before another id.
 - Only plain spaces count as the spaces around a `;` or `,`. With a tab, it's another separator.
 - The argument after `--separator` is its TEXT even if it starts with a dash. It has to be UTF-8.

@@ -91,8 +91,8 @@ Striking the mistaken link stops that.
 gets the cell quoted. Nothing else changes, and the input is still read with `|`. It's a bad option if:
 - It's empty, or has a line feed or a carriage return in it.
 - The catalog would split one of a book's new ids, as `;` would split `rock;pop`. Each such book is
-  listed by its line. Choose another separator, or change the id. This is only known once the move
-  has been worked out, so it takes nearly as long as a whole run.
+  listed by its line. Nothing is escaped, so choose another separator, or change the id. This is only
+  known once the move has been worked out, so it takes nearly as long as a whole run.
 
 Many loaders split at `;` or `,` and trim. So one of those with spaces before or after it, such as
 `"; "`, is refused whenever the bare mark would be. Any other separator is only checked as a whole:
@@ -177,7 +177,7 @@ less, as an example in NOTES.md shows.
   at part of any other separator.
 
 Whether or not a run succeeds, it changes nothing on the disk except by saving the results. One that's
-refused for an option, an input, a place or the separator never starts to save.
+refused for an input, a place or the separator never starts to save.
 
 **Where the proofs stop.** They start from the limits, rows and ids as the program has read them, and
 end at the rows that it hands over to be written. Reading and writing are only tested.

@@ -41,6 +41,9 @@ Options is cli.Cli {
 // A run's end, after the reason has been printed.
 data Stopped { exit_code: u8 }
 
+// Only the save changes the disk.
+claim never uses files except [files.read, output.save]
+
 fn main() -> u8 {
   options = cli.read<Options>("subject-tree", reject_repeats: true) catch e { return cli.report(e) }
   run(options) catch stopped { return stopped.exit_code }
@@ -51,8 +54,7 @@ fn run(options: Options) {
   // No move is worked out for a folder that hasn't been checked.
   claim before Catalog.new(_, _, _, _) { output.check_folder returned _ }
 
-  // Only the save changes the disk, and once it's begun, nothing else can refuse the run.
-  claim never uses files except [files.read, output.save]
+  // Once the save has begun, nothing else can refuse the run.
   claim if fails and output.save called { output.save failed _ }
 
   separator = read_separator(options.separator?.text() else input.id_separator)
