@@ -1,33 +1,24 @@
 // These tests run the real main on a simulated machine.
 import file_details
 import io
-import shlex
-import system
 import server/scenarios {
   CommandResult, check_all_or_nothing, check_concurrent, main_host, read_file, run_command,
   write_file,
 }
-
-const web = "id,broader\ndrums,mt\nmt,music|medicine\nmusic,\nmedicine,\n"
-const records = "title,subjects,id\n\"=Beat, \"\"heal\"\"\",drums,b1\nNotes,music,b2\n"
-const command = "web.csv books.csv --max-depth 2 --max-tags 2 --out new"
-
-fn with_tool(scene: fn()) {
-  scenarios.run(main, autostart: false, files: [("web.csv", web), ("books.csv", records)], scene)
-}
+import ./commands { command, sample_books, with_tool, write_decisions }
 
 test "it writes the tree, and changes nothing in a record but its subjects" with scenarios {
   with_tool(() => {
-    expect run_command(command).exit_code == 0
+    expect run_command(command()).exit_code == 0
     expect read_file("new/tree.csv")
       == "id,name,parent,depth\nmusic,music,,1\nmt,mt,music,2\nmedicine,medicine,,1\n"
-    expect read_file("new/books.csv") == records.replace("drums", "mt|medicine")
+    expect read_file("new/books.csv") == sample_books.replace("drums", "mt|medicine")
   })
 }
 
 test "it writes the cross-references" with scenarios {
   with_tool(() => {
-    expect run_command(command).exit_code == 0
+    expect run_command(command()).exit_code == 0
     expect read_file("new/cross_references.csv") == """
       from,from_name,kind,to,to_name
       drums,drums,see,mt,mt
@@ -40,7 +31,7 @@ test "it writes the cross-references" with scenarios {
 test "it reports what browsing keeps and loses" with scenarios {
   with_tool(() => {
     write_file("books.csv", "id,subjects,tag_limit\nb1,drums,1\nb2,drums,\nb3,music,\n")
-    expect run_command(command).stdout == """
+    expect run_command(command()).stdout == """
       Subjects: 3 in the tree, 1 folded
       Loops broken: 0
       Books: 3 in all, 1 with added tags, 2 with lost routes
@@ -73,14 +64,14 @@ test "it reports what browsing keeps and loses" with scenarios {
 test "a broken loop is reported, and costs no book a route" with scenarios {
   with_tool(() => {
     write_file("web.csv", "id,broader\nmusic,drums\ndrums,music\n")
-    expect run_command(command).stdout.contains("Loops broken: 1\n")
+    expect run_command(command()).stdout.contains("Loops broken: 1\n")
     expect read_file("new/loops.csv") == """
       loop,id,name,broader,broader_name,link
       1,music,music,drums,drums,cut
       1,drums,drums,music,music,kept
 
       """
-    expect read_file("new/books.csv") == records.replace("music", "music|drums")
+    expect read_file("new/books.csv") == sample_books.replace("music", "music|drums")
     expect read_file("new/lost_routes.csv") == "book,subject,name,lost_to\n"
   })
 }
@@ -89,7 +80,7 @@ test "files with no rows give results with no rows" with scenarios {
   with_tool(() => {
     write_file("web.csv", "id,broader\n")
     write_file("books.csv", "id,subjects\n")
-    expect run_command(command).exit_code == 0
+    expect run_command(command()).exit_code == 0
     expect read_file("new/tree.csv") == "id,name,parent,depth\n"
   })
 }
@@ -97,7 +88,7 @@ test "files with no rows give results with no rows" with scenarios {
 test "a name that looks like a formula is escaped in reports alone" with scenarios {
   with_tool(() => {
     write_file("web.csv", "id,name,broader\ndrums,=1+1,\nmusic,Music,\n")
-    expect run_command(command).exit_code == 0
+    expect run_command(command()).exit_code == 0
     expect read_file("new/tree.csv") is some(tree) and tree.contains("drums,=1+1,")
     expect read_file("new/browsing.csv") is some(report) and report.contains("'=1+1")
   })
@@ -106,7 +97,7 @@ test "a name that looks like a formula is escaped in reports alone" with scenari
 test "invalid input is reported by file and line, and nothing is written" with scenarios {
   with_tool(() => {
     write_file("books.csv", "id,subjects\nb1,art\n,mt\n")
-    expect run_command(command) == CommandResult {
+    expect run_command(command()) == CommandResult {
       exit_code: 1,
       stderr: "subject-tree: books.csv:2: the thesaurus has no subject \"art\"\n"
         + "subject-tree: books.csv:3: the id is blank\n",
@@ -118,17 +109,17 @@ test "invalid input is reported by file and line, and nothing is written" with s
 
 test "a missing file or a bad option exits with 2" with scenarios {
   with_tool(() => {
-    expect run_command(command.replace("web.csv", "gone.csv"))
+    expect run_command(command(thesaurus: "gone.csv"))
       == CommandResult { exit_code: 2, stderr: "subject-tree: gone.csv: no such file or folder\n" }
-    expect run_command(command.replace("depth 2", "depth 0")).exit_code == 2
-    expect run_command(command.replace("tags 2", "tags 0")).exit_code == 2
+    expect run_command(command(max_depth: 0)).exit_code == 2
+    expect run_command(command(max_tags: 0)).exit_code == 2
   })
 }
 
 test "a folder that has files in it is left alone" with scenarios {
   with_tool(() => {
     write_file("new/books.csv", "precious")
-    expect run_command(command) == CommandResult {
+    expect run_command(command()) == CommandResult {
       exit_code: 3,
       stderr: "subject-tree: can't save the results in new: it already exists\n",
     }
@@ -139,25 +130,20 @@ test "a folder that has files in it is left alone" with scenarios {
 }
 
 test "whatever fails, the results are all there or none are" with scenarios {
-  with_tool(() => check_all_or_nothing(command))
+  with_tool(() => check_all_or_nothing(command()))
 }
 
 test "two runs into one folder never mix their results" with scenarios {
-  with_tool(() => check_concurrent(command, command.replace("depth 2", "depth 1"), busy: ["busy"]))
-}
-
-fn run_with_decisions(rows: Str, max_depth: Int = 2, max_tags: Int = 2) -> CommandResult {
-  write_file("d.csv", "action,id,broader\n{rows}")
-  limits = "--max-depth {max_depth} --max-tags {max_tags}"
-  run_command("web.csv books.csv {limits} --decisions d.csv --out new")
+  with_tool(() => check_concurrent(command(), command(max_depth: 1), busy: ["busy"]))
 }
 
 test "a struck link gives no parent, no tag and no cross-reference" with scenarios {
   with_tool(() => {
-    expect run_with_decisions("strike,mt,music\n").exit_code == 0
+    write_decisions("strike,mt,music\n")
+    expect run_command(command(decisions: "d.csv")).exit_code == 0
     expect read_file("new/tree.csv")
       == "id,name,parent,depth\nmusic,music,,1\nmedicine,medicine,,1\nmt,mt,medicine,2\n"
-    expect read_file("new/books.csv") == records.replace("drums", "mt")
+    expect read_file("new/books.csv") == sample_books.replace("drums", "mt")
     expect read_file("new/cross_references.csv")
       == "from,from_name,kind,to,to_name\ndrums,drums,see,mt,mt\n"
   })
@@ -165,9 +151,11 @@ test "a struck link gives no parent, no tag and no cross-reference" with scenari
 
 test "bad decisions are refused, once the other two files have passed" with scenarios {
   with_tool(() => {
-    expect run_command("{command} --decisions d.csv")
+    expect run_command(command(decisions: "d.csv"))
       == CommandResult { exit_code: 2, stderr: "subject-tree: d.csv: no such file or folder\n" }
-    expect run_with_decisions("cut,mt,music\n") == CommandResult {
+
+    write_decisions("cut,mt,music\n")
+    expect run_command(command(decisions: "d.csv")) == CommandResult {
       exit_code: 1,
       stderr: "subject-tree: d.csv:2: there's no action \"cut\"\n",
     }
@@ -175,7 +163,7 @@ test "bad decisions are refused, once the other two files have passed" with scen
     expect read_file("new/tree.csv") is none
 
     write_file("books.csv", "id,subjects\n,mt\n")
-    expect run_with_decisions("cut,mt,music\n")
+    expect run_command(command(decisions: "d.csv"))
       == CommandResult { exit_code: 1, stderr: "subject-tree: books.csv:2: the id is blank\n" }
   })
 }
@@ -184,7 +172,8 @@ test "a route that needed a struck link is lost to it, even from a folded subjec
   with_tool(() => {
     write_file("web.csv", "id,broader\na,\nb,a|e\nc,b\nd,a|c\ne,d\n")
     write_file("books.csv", "id,subjects,tag_limit\nb1,d,\nb2,c,1\n")
-    expect run_with_decisions("strike,d,c\n").stdout
+    write_decisions("strike,d,c\n")
+    expect run_command(command(decisions: "d.csv")).stdout
       .ends_with("depth limit: 2\n  lost to tag limits: 1\n  lost to struck links: 3\n")
     expect read_file("new/browsing.csv") == """
       id,name,before,after,gained,lost,lost_to,kept_by_added_tags,tagged_before,tagged_after
@@ -224,7 +213,8 @@ test "a struck loop is still counted, and its false routes are lost" with scenar
         + "lasers,optics\nbiology,science\n",
     )
     write_file("books.csv", "id,subjects,tag_limit\nb1,biology,\nb2,lasers,\nb3,physics,\n")
-    expect run_with_decisions("strike,science,lasers\n", max_depth: 3).stdout == """
+    write_decisions("strike,science,lasers\n")
+    expect run_command(command(max_depth: 3, decisions: "d.csv")).stdout == """
       Subjects: 4 in the tree, 1 folded
       Loops broken: 1
       Decisions: 1 struck, 0 placed
@@ -243,7 +233,8 @@ test "a struck loop is still counted, and its false routes are lost" with scenar
 
 test "a file with no decisions still adds its lines to the summary" with scenarios {
   with_tool(() => {
-    summary = run_with_decisions("").stdout
+    write_decisions("")
+    summary = run_command(command(decisions: "d.csv")).stdout
     expect summary.contains("Loops broken: 0\nDecisions: 0 struck, 0 placed\nBooks: ")
     expect summary.ends_with("\n  lost to struck links: 0\n")
   })
@@ -265,7 +256,8 @@ fn write_therapy_catalog() {
 test "a placed subject's old links still give routes and cross-references" with scenarios {
   with_tool(() => {
     write_therapy_catalog()
-    expect run_with_decisions("place,music-therapy,therapy\n", 3, 3).stdout == """
+    write_decisions("place,music-therapy,therapy\n")
+    expect run_command(command(max_depth: 3, max_tags: 3, decisions: "d.csv")).stdout == """
       Subjects: 6 in the tree, 1 folded
       Loops broken: 0
       Decisions: 0 struck, 1 placed
@@ -297,8 +289,7 @@ test "a place further up saves a subject from folding" with scenarios {
       "Action,id,broader,note\n Place ,drum-circles,music,save it\n"
         + "place,music-therapy,therapy,\nplace,music-therapy,therapy,said twice\n",
     )
-    limits = "--max-depth 3 --max-tags 4"
-    expect run_command("web.csv books.csv {limits} --decisions d.csv --out new").stdout == """
+    expect run_command(command(max_depth: 3, max_tags: 4, decisions: "d.csv")).stdout == """
       Subjects: 7 in the tree, 0 folded
       Loops broken: 0
       Decisions: 0 struck, 2 placed
@@ -322,7 +313,8 @@ test "a place can close a loop, whose top is then an unplaced subject" with scen
       "id,broader\narts,\nmusic,arts\nrhythm,music|meter\nmeter,rhythm\njazz,music\n",
     )
     write_file("books.csv", "id,subjects,tag_limit\nb1,rhythm,\nb2,jazz,\nb3,jazz,1\n")
-    expect run_with_decisions("place,rhythm,meter\nplace,jazz,\n", max_depth: 3).stdout == """
+    write_decisions("place,rhythm,meter\nplace,jazz,\n")
+    expect run_command(command(max_depth: 3, decisions: "d.csv")).stdout == """
       Subjects: 5 in the tree, 0 folded
       Loops broken: 1
       Decisions: 0 struck, 2 placed
@@ -344,13 +336,13 @@ test "a place can close a loop, whose top is then an unplaced subject" with scen
 test "each place that's over the depth limit is refused, with its depth" with scenarios {
   with_tool(() => {
     write_therapy_catalog()
-    rows = "place,music-therapy,therapy\nplace,drum-circles,music-therapy\n"
-    expect run_with_decisions(rows, 3, 3) == CommandResult {
+    write_decisions("place,music-therapy,therapy\nplace,drum-circles,music-therapy\n")
+    expect run_command(command(max_depth: 3, max_tags: 3, decisions: "d.csv")) == CommandResult {
       exit_code: 1,
       stderr: "subject-tree: d.csv:3: \"drum-circles\" would have depth 4, over the limit of 3\n",
     }
 
-    expect run_with_decisions(rows, 2, 3).stderr == """
+    expect run_command(command(max_tags: 3, decisions: "d.csv")).stderr == """
       subject-tree: d.csv:2: "music-therapy" would have depth 3, over the limit of 2
       subject-tree: d.csv:3: "drum-circles" would have depth 4, over the limit of 2
 
@@ -362,11 +354,11 @@ test "each place that's over the depth limit is refused, with its depth" with sc
 test "a place that a later strike cuts off is refused" with scenarios {
   with_tool(() => {
     write_therapy_catalog()
-    expect run_with_decisions("place,drum-circles,arts\nstrike,music-therapy,music\n", 3, 3)
-      == CommandResult {
-        exit_code: 1,
-        stderr: "subject-tree: d.csv:2: \"arts\" isn't above \"drum-circles\"\n",
-      }
+    write_decisions("place,drum-circles,arts\nstrike,music-therapy,music\n")
+    expect run_command(command(max_depth: 3, max_tags: 3, decisions: "d.csv")) == CommandResult {
+      exit_code: 1,
+      stderr: "subject-tree: d.csv:2: \"arts\" isn't above \"drum-circles\"\n",
+    }
   })
 }
 
@@ -374,8 +366,8 @@ test "freeze.csv has the strikes in the thesaurus's order, then the tree, unesca
     with scenarios {
   with_tool(() => {
     write_file("web.csv", "id,name,broader\ndrums,=D,music|-x|art\nmusic,M,art\nart,A,\n-x,X,\n")
-    rows = "strike,music,art\nstrike,drums,art\nstrike,drums,music\nstrike,drums,art\n"
-    expect run_with_decisions(rows).exit_code == 0
+    write_decisions("strike,music,art\nstrike,drums,art\nstrike,drums,music\nstrike,drums,art\n")
+    expect run_command(command(decisions: "d.csv")).exit_code == 0
     expect read_file("new/freeze.csv") == """
       action,id,broader,name
       strike,drums,music,=D
@@ -396,7 +388,7 @@ test "a frozen tree stays as it is when new books would move a subject" with sce
     first = "id,subjects,tag_limit\nb1,music-therapy|music,\n"
     write_file("books.csv", first)
     write_file("later.csv", "{first}b2,music-therapy|medicine,\nb3,music-therapy|medicine,\n")
-    expect run_command("web.csv books.csv --max-depth 2 --max-tags 3 --out out").stdout == """
+    expect run_command(command(max_tags: 3, out: "out")).stdout == """
       Subjects: 3 in the tree, 0 folded
       Loops broken: 0
       Books: 1 in all, 0 with added tags, 0 with lost routes
@@ -409,8 +401,10 @@ test "a frozen tree stays as it is when new books would move a subject" with sce
 
       """
 
-    later = "web.csv later.csv --max-depth 2 --max-tags 3"
-    expect run_command("{later} --decisions out/freeze.csv --out again").stdout == """
+    run = run_command(
+      command(books: "later.csv", max_tags: 3, out: "again", decisions: "out/freeze.csv")
+    )
+    expect run.stdout == """
       Subjects: 3 in the tree, 0 folded
       Loops broken: 0
       Decisions: 0 struck, 3 placed
@@ -426,7 +420,7 @@ test "a frozen tree stays as it is when new books would move a subject" with sce
       """
     expect read_file("again/tree.csv") == read_file("out/tree.csv")
 
-    expect run_command("{later} --out unfrozen").exit_code == 0
+    expect run_command(command(books: "later.csv", max_tags: 3, out: "unfrozen")).exit_code == 0
     expect read_file("unfrozen/tree.csv") != read_file("out/tree.csv")
   })
 }
@@ -435,9 +429,12 @@ test "a loop's top isn't chosen to save a place, but placing the top does" with 
   with_tool(() => {
     write_file("web.csv", "id,broader\na,b\nb,a\nunder-a,a\nunder-b,b\n")
     write_file("books.csv", "id,subjects\nb1,under-a\n")
-    expect run_with_decisions("place,under-b,b\n").stderr
+    write_decisions("place,under-b,b\n")
+    expect run_command(command(decisions: "d.csv")).stderr
       == "subject-tree: d.csv:2: \"under-b\" would have depth 3, over the limit of 2\n"
-    expect run_with_decisions("place,under-b,b\nplace,b,\n").exit_code == 0
+
+    write_decisions("place,under-b,b\nplace,b,\n")
+    expect run_command(command(decisions: "d.csv")).exit_code == 0
   })
 }
 
@@ -445,7 +442,8 @@ test "books come into a loop by a placed subject's new link, and not its old one
   with_tool(() => {
     write_file("web.csv", "id,broader\na,b\nb,a\nc,a\n")
     write_file("books.csv", "id,subjects\nb1,c\n")
-    expect run_with_decisions("place,c,b\n", max_depth: 3).exit_code == 0
+    write_decisions("place,c,b\n")
+    expect run_command(command(max_depth: 3, decisions: "d.csv")).exit_code == 0
     expect read_file("new/tree.csv") == "id,name,parent,depth\nb,b,,1\na,a,b,2\nc,c,b,2\n"
   })
 }
@@ -453,7 +451,8 @@ test "books come into a loop by a placed subject's new link, and not its old one
 test "a link is marked struck even if its subject is placed under that parent" with scenarios {
   with_tool(() => {
     write_file("web.csv", "id,broader\ndrums,music|mt\nmt,music\nmusic,drums\n")
-    expect run_with_decisions("strike,drums,music\nplace,drums,music\n").exit_code == 0
+    write_decisions("strike,drums,music\nplace,drums,music\n")
+    expect run_command(command(decisions: "d.csv")).exit_code == 0
     expect read_file("new/tree.csv") is some(tree) and tree.contains("drums,drums,music,2\n")
     expect read_file("new/loops.csv") is some(report) and report.contains("music,music,struck\n")
   })
@@ -464,18 +463,10 @@ fn write_swing_catalog(books: Str) {
   write_file("books.csv", books)
 }
 
-fn run_with_separator(
-  separator: Str,
-  options: Str = "--max-depth 3 --max-tags 3",
-) -> CommandResult {
-  argument = shlex.quote(system.decode_file_name(separator))
-  run_command("web.csv books.csv {options} --out new --separator {argument}")
-}
-
 test "the separator goes between a book's ids, even if its tags didn't change" with scenarios {
   with_tool(() => {
     write_swing_catalog("id,subjects,tag_limit\nb1,jazz|dance,\nb2,swing|jazz,\nb3,music,\n")
-    expect run_with_separator(";").stdout == """
+    expect run_command(command(max_depth: 3, max_tags: 3, separator: ";")).stdout == """
       Subjects: 4 in the tree, 0 folded
       Loops broken: 0
       Books: 3 in all, 0 with added tags, 0 with lost routes
@@ -490,7 +481,7 @@ test "the separator goes between a book's ids, even if its tags didn't change" w
     expect read_file("new/books.csv")
       == "id,subjects,tag_limit\nb1,jazz;dance,\nb2,swing;jazz,\nb3,music,\n"
 
-    again = run_command("web.csv new/books.csv --max-depth 3 --max-tags 3 --out again")
+    again = run_command(command(books: "new/books.csv", max_depth: 3, max_tags: 3, out: "again"))
     expect again.exit_code == 1 and again.stderr.contains("jazz;dance")
   })
 }
@@ -498,8 +489,8 @@ test "the separator goes between a book's ids, even if its tags didn't change" w
 test "a comma as the separator gets its cell quoted, with decisions too" with scenarios {
   with_tool(() => {
     write_swing_catalog("id,subjects,tag_limit\nb1,swing,\nb2,swing,1\nb3,,\n")
-    write_file("d.csv", "action,id,broader\nplace,swing,jazz\n")
-    expect run_with_separator(",", "--max-depth 3 --max-tags 2 --decisions d.csv").stdout == """
+    write_decisions("place,swing,jazz\n")
+    expect run_command(command(max_depth: 3, decisions: "d.csv", separator: ",")).stdout == """
       Subjects: 4 in the tree, 0 folded
       Loops broken: 0
       Decisions: 0 struck, 1 placed
@@ -516,7 +507,7 @@ test "a comma as the separator gets its cell quoted, with decisions too" with sc
     expect read_file("new/books.csv")
       == "id,subjects,tag_limit\nb1,\"swing,dance\",\nb2,swing,1\nb3,,\n"
 
-    again = run_command("web.csv new/books.csv --max-depth 3 --max-tags 2 --out again")
+    again = run_command(command(books: "new/books.csv", max_depth: 3, out: "again"))
     expect again.exit_code == 1 and again.stderr.contains("swing,dance")
   })
 }
@@ -525,7 +516,7 @@ test "a separator may be several characters, and its spaces count" with scenario
   with_tool(() => {
     write_file("web.csv", "id,broader\nmusic,\ndance,\njazz,music\nswing,jazz|dance\nlindy,swing\n")
     write_file("books.csv", "id,subjects,tag_limit\nb1,lindy,\nb2,dance|jazz,\nb3,jazz,\n")
-    expect run_with_separator(" || ", "--max-depth 2 --max-tags 3").stdout == """
+    expect run_command(command(max_tags: 3, separator: " || ")).stdout == """
       Subjects: 4 in the tree, 1 folded
       Loops broken: 0
       Books: 3 in all, 1 with added tags, 1 with lost routes
@@ -546,7 +537,7 @@ test "a separator is used as it's given, and only in the subjects column" with s
   separator = each("; ", " ", "\t", "--", "-h", `\n`, "·", "\u{10fe80}")
   with_tool(() => {
     write_swing_catalog("id,title,subjects\nb|1,Either|Or; a,jazz|dance\n")
-    expect run_with_separator(separator).exit_code == 0
+    expect run_command(command(max_depth: 3, max_tags: 3, separator: separator)).exit_code == 0
     expect read_file("new/books.csv")
       == "id,title,subjects\nb|1,Either|Or; a,jazz{separator}dance\n"
   })
@@ -555,7 +546,7 @@ test "a separator is used as it's given, and only in the subjects column" with s
 test "the input is still read with |" with scenarios {
   with_tool(() => {
     write_swing_catalog("id,subjects\nb1,jazz;dance\n")
-    expect run_with_separator(";") == CommandResult {
+    expect run_command(command(max_depth: 3, max_tags: 3, separator: ";")) == CommandResult {
       exit_code: 1,
       stderr: "subject-tree: books.csv:2: the thesaurus has no subject \"jazz;dance\"\n",
     }
@@ -565,7 +556,7 @@ test "the input is still read with |" with scenarios {
 test "a separator that's empty or has a line break is a bad option" with scenarios {
   separator = each("", ";\n", "\r", "a\nb")
   with_tool(() => {
-    expect run_with_separator(separator) == CommandResult {
+    expect run_command(command(max_depth: 3, max_tags: 3, separator: separator)) == CommandResult {
       exit_code: 2,
       stderr: "subject-tree: --separator has to be one line of UTF-8 text, and can't be empty\n",
     }
@@ -578,13 +569,12 @@ test "a separator that would split a saved id is refused, with each such book" w
   with_tool(() => {
     write_file("web.csv", "id,broader\nrock,\npop,\nrock;pop,\nfusion,rock|rock;pop\n")
     write_file("books.csv", "id,subjects\nb1,rock;pop\nb2,rock|pop\nb3,fusion|rock\n")
-    write_file("d.csv", "action,id,broader\nplace,fusion,rock\n")
-    expect run_with_separator(";", "--max-depth 2 --max-tags 3 --decisions d.csv")
-      == CommandResult {
-        exit_code: 2,
-        stderr: "subject-tree: books.csv:2: --separator \";\" would split an id in \"rock;pop\"\n"
-          + "subject-tree: books.csv:4: --separator \";\" would split an id in \"fusion|rock|rock;pop\"\n",
-      }
+    write_decisions("place,fusion,rock\n")
+    expect run_command(command(max_tags: 3, decisions: "d.csv", separator: ";")) == CommandResult {
+      exit_code: 2,
+      stderr: "subject-tree: books.csv:2: --separator \";\" would split an id in \"rock;pop\"\n"
+        + "subject-tree: books.csv:4: --separator \";\" would split an id in \"fusion|rock|rock;pop\"\n",
+    }
 
     expect read_file("new/books.csv") is none
   })
@@ -599,7 +589,7 @@ test "an id may hold the separator if it's folded or on no book, or hold a part 
       "id,broader\nrock,\nr;b/x,\nhard{separator}fast,rock\nun{separator}used,\n",
     )
     write_file("books.csv", "id,subjects\nb1,hard{separator}fast|r;b/x\n")
-    expect run_with_separator(separator, "--max-depth 1 --max-tags 3").exit_code == 0
+    expect run_command(command(max_depth: 1, max_tags: 3, separator: separator)).exit_code == 0
     expect read_file("new/books.csv") == "id,subjects\nb1,rock{separator}r;b/x\n"
   })
 }
@@ -608,10 +598,10 @@ test "an id that runs into the separator is refused only before another id" with
   with_tool(() => {
     write_file("web.csv", "id,broader\na:,\n:b,\nc,\n")
     write_file("books.csv", "id,subjects\nb1,a:|c\n")
-    expect run_with_separator("::").exit_code == 2
+    expect run_command(command(max_depth: 3, max_tags: 3, separator: "::")).exit_code == 2
 
     write_file("books.csv", "id,subjects\nb1,c|:b|a:\n")
-    expect run_with_separator("::").exit_code == 0
+    expect run_command(command(max_depth: 3, max_tags: 3, separator: "::")).exit_code == 0
     expect read_file("new/books.csv") == "id,subjects\nb1,c:::b::a:\n"
   })
 }
@@ -628,7 +618,7 @@ test "a second decisions file is refused, so that the first isn't ignored" with 
     write_file("books.csv", "id,subjects\nb1,c\n")
     write_file("d1.csv", "action,id,broader\nstrike,c,b\n")
     write_file("d2.csv", "action,id,broader\nplace,c,a\n")
-    run = run_command("{command} --decisions d1.csv --decisions d2.csv")
+    run = run_command(command(decisions: "d1.csv") + " --decisions d2.csv")
     expect run.exit_code == 2 and run.stdout == "" and run.stderr.contains("--decisions")
     expect read_file("new/books.csv") is none
   })
@@ -643,9 +633,9 @@ test "any option that's given twice is refused by name, even with the same value
     ("--decisions", "--decisions d.csv"),
     ("--separator", "--separator ,"),
   )
-  all_once = "{command} --decisions d.csv --separator ,"
+  all_once = command(decisions: "d.csv", separator: ",")
   with_tool(() => {
-    write_file("d.csv", "action,id,broader\n")
+    write_decisions("")
     run = run_command(each("{all_once} {again}", "{again} {all_once}"))
     expect run.exit_code == 2 and run.stdout == ""
     expect run.stderr.contains("{name} was given twice")
@@ -657,7 +647,7 @@ test "a column called Tag limit gives a book its limit, and keeps its name" with
   with_tool(() => {
     write_file("web.csv", "id,broader\na,\nb,\nc,a|b\n")
     write_file("books.csv", "id,subjects,Tag limit,max_tags\nb1,c,1,\nb2,c,,1\n")
-    expect run_command("web.csv books.csv --max-depth 3 --max-tags 3 --out new").stdout == """
+    expect run_command(command(max_depth: 3, max_tags: 3)).stdout == """
       Subjects: 3 in the tree, 0 folded
       Loops broken: 0
       Books: 2 in all, 1 with added tags, 1 with lost routes
@@ -676,7 +666,7 @@ test "a column called Tag limit gives a book its limit, and keeps its name" with
 test "two spellings of tag_limit in one file are invalid" with scenarios {
   with_tool(() => {
     write_file("books.csv", "id,subjects,tag-limit,TagLimit\nb1,mt,1,2\n")
-    expect run_command(command) == CommandResult {
+    expect run_command(command()) == CommandResult {
       exit_code: 1,
       stderr: "subject-tree: books.csv:1: two columns are called tag_limit\n",
     }
@@ -691,7 +681,7 @@ fn write_rock_catalog(subjects: Str) {
 test "a semicolon with a space is refused if the semicolon would split an id" with scenarios {
   with_tool(() => {
     write_rock_catalog("b1,jazz,\nb2,rock;pop|jazz,\n")
-    expect run_with_separator("; ", "--max-depth 1 --max-tags 3") == CommandResult {
+    expect run_command(command(max_depth: 1, max_tags: 3, separator: "; ")) == CommandResult {
       exit_code: 2,
       stderr: "subject-tree: books.csv:3: --separator \"; \" would split an id in \"rock;pop|jazz\"\n",
     }
@@ -703,7 +693,7 @@ test "a semicolon with a space is refused if the semicolon would split an id" wi
 test "an id may hold the other mark, or this one if it's folded or on no book" with scenarios {
   with_tool(() => {
     write_rock_catalog("b1,\"rock,roll|bop;cool\",\n")
-    expect run_with_separator(" ; ", "--max-depth 1 --max-tags 3").stdout == """
+    expect run_command(command(max_depth: 1, max_tags: 3, separator: " ; ")).stdout == """
       Subjects: 3 in the tree, 1 folded
       Loops broken: 0
       Books: 1 in all, 0 with added tags, 1 with lost routes
@@ -724,7 +714,8 @@ test "a full folder is refused before a place is found to be too deep" with scen
     write_file("web.csv", "id,broader\na,\nb,a\nc,b\n")
     write_file("books.csv", "id,subjects\nb1,c\n")
     write_file("new/keep.txt", "an earlier run\n")
-    expect run_with_decisions("place,c,b\n", max_tags: 3) == CommandResult {
+    write_decisions("place,c,b\n")
+    expect run_command(command(max_tags: 3, decisions: "d.csv")) == CommandResult {
       exit_code: 3,
       stderr: "subject-tree: can't save the results in new: it already exists\n",
     }
@@ -734,12 +725,12 @@ test "a full folder is refused before a place is found to be too deep" with scen
 }
 
 // The ways that a run can be refused for something other than --out.
-table Fault    | options: Str             | exit_code: Int | needs_the_move: Bool {
-  bad_option   | "--separator ''"         | 2              | false
-  missing_file | "--decisions gone.csv"   | 2              | false
-  circle       | "--decisions circle.csv" | 1              | false
-  deep_place   | "--decisions deep.csv"   | 1              | true
-  split_id     | "--separator ';'"        | 2              | true
+table Fault    | decisions: Str? | separator: Str? | exit_code: Int | needs_the_move: Bool {
+  bad_option   | none            | ""              | 2              | false
+  missing_file | "gone.csv"      | none            | 2              | false
+  circle       | "circle.csv"    | none            | 1              | false
+  deep_place   | "deep.csv"      | none            | 1              | true
+  split_id     | none            | ";"             | 2              | true
 }
 
 fn write_faults_and_folders() {
@@ -756,10 +747,6 @@ fn write_faults_and_folders() {
     file_details.make_symlink("empty", "link")
     file_details.make_symlink("gone", "dangling")
   })
-}
-
-fn run_into(out: Str, options: Str = "") -> CommandResult {
-  run_command("web.csv books.csv --max-depth 2 --max-tags 2 --out {out} {options}")
 }
 
 // This counts even a change that's undone later.
@@ -789,9 +776,9 @@ test "an unusable --out is refused after the inputs and before the move, with no
       stderr: "subject-tree: can't save the results in {out}: {reason}\n",
     }
 
-    expect run_into(out) == refusal
+    expect run_command(command(out: out)) == refusal
     for fault in Fault.all {
-      run = run_into(out, fault.options)
+      run = run_command(command(out: out, decisions: fault.decisions, separator: fault.separator))
       expect if fault.needs_the_move { run == refusal } else { run.exit_code == fault.exit_code }
     }
 
@@ -805,11 +792,12 @@ test "a usable --out is accepted, and isn't touched by a run that's refused" wit
     write_faults_and_folders()
     before = disk_changes()
     for fault in Fault.all {
-      expect run_into(out, fault.options).exit_code == fault.exit_code
+      run = run_command(command(out: out, decisions: fault.decisions, separator: fault.separator))
+      expect run.exit_code == fault.exit_code
     }
 
     expect disk_changes() == before
-    expect run_into(out).exit_code == 0 and disk_changes() > before
+    expect run_command(command(out: out)).exit_code == 0 and disk_changes() > before
   })
 }
 
@@ -819,7 +807,7 @@ test "a save that runs out of space leaves nothing behind" with scenarios {
     write_faults_and_folders()
     before = main_host().run_function(() => io.list_names("."))
     main_host().edit_disk(disk => { disk.free_bytes = 100 })
-    expect run_into(out).exit_code == 3
+    expect run_command(command(out: out)).exit_code == 3
     expect main_host().run_function(() => io.list_names(".")) == before
     expect main_host().run_function(() => io.list_names("empty")).is_empty()
   })
@@ -833,7 +821,7 @@ test "the summary names a loop that folds a discipline, until it's mended" with 
   with_tool(() => {
     write_file("web.csv", "id,broader\n{science}")
     write_file("books.csv", "id,subjects,tag_limit\nb1,biology,\nb2,physics,\nb3,lasers,\n")
-    expect run_command("web.csv books.csv --max-depth 3 --max-tags 3 --out first").stdout == """
+    expect run_command(command(max_depth: 3, max_tags: 3, out: "first")).stdout == """
       Subjects: 3 in the tree, 3 folded
       Loops broken: 1
         check the loop at "science": 3 folded in or below it
@@ -846,7 +834,8 @@ test "the summary names a loop that folds a discipline, until it's mended" with 
         lost to tag limits: 0
 
       """
-    expect run_with_decisions(mend, 3, 3).stdout
+    write_decisions(mend)
+    expect run_command(command(max_depth: 3, max_tags: 3, decisions: "d.csv")).stdout
       .starts_with("Subjects: 6 in the tree, 0 folded\nLoops broken: 1\nDecisions: ")
   })
 }
@@ -861,8 +850,8 @@ test "loops to check are listed by what they fold, and then in the file's order"
         + science,
     )
     write_file("books.csv", "id,subjects,tag_limit\nb1,biology,\nb2,bongos,\nb3,pointe,\n")
-    rows = "place,law,\nstrike,dance,ballet\nplace,harmony,music\n"
-    expect run_with_decisions(rows, 3, 3).stdout == """
+    write_decisions("place,law,\nstrike,dance,ballet\nplace,harmony,music\n")
+    expect run_command(command(max_depth: 3, max_tags: 3, decisions: "d.csv")).stdout == """
       Subjects: 13 in the tree, 8 folded
       Loops broken: 6
         check the loop at "science": 3 folded in or below it
