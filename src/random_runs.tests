@@ -2,9 +2,8 @@
 // alone.
 import csv
 import random
-import shlex
-import server/scenarios { read_file, run_command, write_file }
-import ./main as tool
+import server/scenarios { CommandResult, read_file, run_command, write_file }
+import ./commands { command, with_tool }
 import ./thesaurus { Subject }
 import ./worlds { OldBook, World, above }
 
@@ -187,15 +186,31 @@ fn World.strike_rows(self, mended: World) -> List<List<Text>> {
   rows
 }
 
-fn World.command(self, options: Str) -> Text {
-  "web.csv books.csv --max-depth {@max_depth} --max-tags 1 {options}"
+// Runs the scene on a machine that has a random catalog's files.
+fn with_world(seed: u64, is_large: Bool, scene: fn(World)) {
+  world = if is_large { World.large(seed) } else { World.small(seed) }
+  with_tool(() => {
+    world.write_files()
+    scene(world)
+  })
+}
+
+// Every book has a limit of its own, so --max-tags has no effect.
+fn World.run(self, out: Str, decisions: Str? = none, separator: Str? = none) -> CommandResult {
+  run_command(
+    command(
+      max_depth: @max_depth,
+      max_tags: 1,
+      out: out,
+      decisions: decisions,
+      separator: separator,
+    )
+  )
 }
 
 test "the saved files keep the rules" (seed: u64, is_large: Bool) with scenarios {
-  world = if is_large { World.large(seed) } else { World.small(seed) }
-  scenarios.run(tool.main, autostart: false, () => {
-    world.write_files()
-    expect run_command(world.command("--out new")).exit_code == 0
+  with_world(seed, is_large, world => {
+    expect world.run("new").exit_code == 0
     check_files(world, world)
   })
 }
@@ -231,10 +246,9 @@ fn World.too_deep(self, message: Str) -> Subject {
 // Runs it with random decisions, and withdraws the places that are too deep until it succeeds.
 fn World.run_decided(self, seed: u64) -> World {
   var world = @with_strikes(seed).with_places(seed)
-  @write_files()
   loop {
     world.write_decisions(self, seed)
-    run = run_command(world.command("--decisions d.csv --out new"))
+    run = world.run("new", decisions: "d.csv")
     if run.exit_code == 0 { return world }
     expect run.exit_code == 1 and read_file("new/tree.csv") is none
     refused = run.stderr.split_text("subject-tree: ")[1..].map(message => world.too_deep(message))
@@ -244,17 +258,15 @@ fn World.run_decided(self, seed: u64) -> World {
 }
 
 test "the saved files obey the decisions" (seed: u64, is_large: Bool) with scenarios {
-  given = if is_large { World.large(seed) } else { World.small(seed) }
-  scenarios.run(tool.main, autostart: false, () => check_files(given, given.run_decided(seed)))
+  with_world(seed, is_large, given => check_files(given, given.run_decided(seed)))
 }
 
 test "it's as if the thesaurus never had a struck link" (seed: u64, is_large: Bool) with scenarios {
-  given = if is_large { World.large(seed) } else { World.small(seed) }
-  scenarios.run(tool.main, autostart: false, () => {
+  with_world(seed, is_large, given => {
     world = given.run_decided(seed)
     world.write_files()
     world.write_decisions(world, seed +% 1)
-    expect run_command(world.command("--decisions d.csv --out never")).exit_code == 0
+    expect world.run("never", decisions: "d.csv").exit_code == 0
     for name in ["tree", "cross_references", "books"] {
       expect saved_rows(name, "never") == saved_rows(name)
     }
@@ -262,15 +274,14 @@ test "it's as if the thesaurus never had a struck link" (seed: u64, is_large: Bo
 }
 
 test "freeze.csv gives the same tree for any books" (seed: u64, is_large: Bool) with scenarios {
-  given = if is_large { World.large(seed) } else { World.small(seed) }
-  scenarios.run(tool.main, autostart: false, () => {
+  with_world(seed, is_large, given => {
     _ = given.run_decided(seed)
     books = World.large(~seed).books.map(book => {
       OldBook { ..book, tags: book.tags.map(tag => u32(tag % given.broader.size)) }
     })
 
     World { ..given, books }.write_files()
-    expect run_command(given.command("--decisions new/freeze.csv --out again")).exit_code == 0
+    expect given.run("again", decisions: "new/freeze.csv").exit_code == 0
     expect read_file("again/tree.csv") == read_file("new/tree.csv")
     expect read_file("again/freeze.csv") == read_file("new/freeze.csv")
   })
@@ -281,13 +292,11 @@ const separators: List<Text> = ["|", ";", ",", "; ", " ", "||", " | ", "\"", "ú
 
 test "a separator changes only what's between a book's ids" (seed: u64, is_large: Bool)
     with scenarios {
-  given = if is_large { World.large(seed) } else { World.small(seed) }
   separator = separators[Int(seed % u64(separators.size))]
-  scenarios.run(tool.main, autostart: false, () => {
+  with_world(seed, is_large, given => {
     _ = given.run_decided(seed)
-    command = given.command("--decisions d.csv")
-    plain = run_command("{command} --out plain")
-    run = run_command("{command} --out other --separator {shlex.quote(separator)}")
+    plain = given.run("plain", decisions: "d.csv")
+    run = given.run("other", decisions: "d.csv", separator: separator)
     var rows = saved_rows("books", "plain")
     split = rows.count(row => row[2].split('|').any(id => id.contains(separator)))
     if split > 0 {
@@ -315,15 +324,13 @@ test "a loader that splits at the mark and trims finds just each book's tags" (
   before: Padding,
   after: Padding,
 ) with scenarios {
-  world = World.small(seed)
   mark = if kind == :semicolon { ";" } else { "," }
   separator = " ".repeat(before) + mark + " ".repeat(after)
-  scenarios.run(tool.main, autostart: false, () => {
-    world.write_files()
-    expect run_command(world.command("--out plain")).exit_code == 0
+  with_world(seed, is_large: false, world => {
+    expect world.run("plain").exit_code == 0
     tags = saved_rows("books", "plain").map(row => row[2].split_text("|").map(id => "{id}"))
-    bare = run_command(world.command("--out bare --separator '{mark}'"))
-    run = run_command(world.command("--out new --separator '{separator}'"))
+    bare = world.run("bare", separator: mark)
+    run = world.run("new", separator: separator)
     if run.exit_code == 0 {
       expect saved_rows("books").map(row => row[2].split_text(mark).map(id => "{id.trim()}"))
         == tags
@@ -367,12 +374,11 @@ test "the summary warns of just the loops that have no top and fold something" (
   seed: u64,
   is_large: Bool,
 ) with scenarios {
-  given = if is_large { World.large(seed) } else { World.small(seed) }
-  scenarios.run(tool.main, autostart: false, () => {
+  with_world(seed, is_large, given => {
     world = given.run_decided(seed)
-    decided = run_command(given.command("--decisions d.csv --out decided"))
+    decided = given.run("decided", decisions: "d.csv")
     expect warnings_in(decided.stdout) == world.loop_warnings("decided")
-    plain = run_command(given.command("--out plain"))
+    plain = given.run("plain")
     expect warnings_in(plain.stdout) == given.loop_warnings("plain")
   })
 }
