@@ -8,8 +8,7 @@ const play: Subject = 5
 // Music therapy was under play, therapy and music, and is now under music alone.
 fn retagged(tags: [Subject], tag_limit: Limit, max_depth: Limit = 9) -> List<Subject> {
   web = Thesaurus([[], [], [medicine], [play, therapy, music], [music_therapy], []])
-  tree = Tree.of([none, none, medicine, music, music_therapy, none], max_depth)
-    else panic("there's no loop")
+  tree = Tree([none, none, medicine, music, music_therapy, none], max_depth)
   Book(web, tags, tag_limit).new_tags(tree)
 }
 

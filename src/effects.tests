@@ -1,7 +1,5 @@
 // 3 was under 0, 1 and 2, and is now under 0. 4 is folded into it, and 5 stands alone.
-fn sample_tree() -> Tree {
-  Tree.of([none, none, none, 0, 3, none], 2) else panic("there's no loop")
-}
+fn sample_tree() -> Tree { Tree([none, none, none, 0, 3, none], 2) }
 
 fn effects_of(old_tags: [Subject], new_tags: List<Subject>) -> Effects {
   web = thesaurus.Thesaurus([[], [], [], [0, 1, 2], [3], []])

@@ -54,7 +54,7 @@ test "a folded subject counts for every loop above it, however many there are" {
     parents
   }))
 
-  tree = Tree.of(web.broader.map(parents => parents.first()), 1) else panic("it's a chain")
+  tree = Tree(web.broader.map(parents => parents.first()), 1)
   expect suspect_loops(web, tree)
     == List.filled_by(pairs, at => SuspectLoop { first: u32(1 + 2 * at), folded: 2 * (pairs - at) })
 }

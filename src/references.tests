@@ -1,5 +1,5 @@
 fn references_of(broader: List<List<Subject>>, parents: [Subject?], max_depth: Int) -> List<Text> {
-  tree = Tree.of(parents, max_depth) else panic("there's no loop")
+  tree = Tree(parents, max_depth)
   cross_references(Thesaurus(broader), tree).map(link => "{link.from} {link.kind.words} {link.to}")
 }
 
