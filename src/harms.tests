@@ -1,16 +1,13 @@
-import ./migration { migrate }
-import ./thesaurus { Thesaurus }
+import ./moves { books_of, migrated }
 import ./worlds { World, above, as_links }
 
 test "the loss that's measured is the one that the book's new tags give" {
   for seed in 0..500 {
     world = World.large(u64(seed))
-    web = Thesaurus(world.broader)
-    shelf = world.books.map(book => Book(web, book.tags, book.limit))
-    moved = migrate(web, shelf, world.max_depth)
+    moved = migrated(world)
     tree = moved.tree
     var gauge = Gauge(tree.survivors)
-    for at, book in shelf {
+    for at, book in books_of(world) {
       kept = above(as_links(tree.parents), moved.new_tags[at])
       lost = book.routes.filter(route => tree.survives(route) and not kept.has(route))
       harm = gauge.harm(book, it => if tree.survives(it) { tree.parents[it] } else { none })

@@ -1,4 +1,5 @@
 // Checks the rules on random catalogs, against a slow model that calls none of the real code.
+import ./moves { migrated }
 import ./worlds { World, above, as_links }
 
 fn for_each_world(check: fn(World, Migration)) {
@@ -6,16 +7,7 @@ fn for_each_world(check: fn(World, Migration)) {
   large = List.filled_by(500, seed => World.large(u64(seed)))
   unplaced = small[..1000] + large[..200]
   placed = List.filled_by(unplaced.size, at => unplaced[at].with_places(u64(at)))
-  for world in small + large + placed { check(world, world.migrated()) }
-}
-
-fn World.migrated(self) -> Migration {
-  web = Thesaurus(@broader)
-  migrate(
-    web.with_places(@places),
-    @books.map(book => Book(web, book.tags, book.limit)),
-    @max_depth,
-  )
+  for world in small + large + placed { check(world, migrated(world)) }
 }
 
 test "the worlds have deep folding, long loops with no way out, and full books with many tags" {
@@ -250,7 +242,7 @@ test "no change of one parent would save a book a route at no cost to the others
 test "a tree with redundant links to higher subjects costs no book a route or a tag" {
   for seed in 0..500 {
     world = World.tree_with_shortcuts(u64(seed))
-    moved = world.migrated()
+    moved = migrated(world)
     for at, book in world.books {
       expect moved.new_tags[at] == Set.of(book.tags).keys()
       expect above(as_links(moved.tree.parents), book.tags) == above(world.broader, book.tags)
