@@ -1,18 +1,11 @@
 import ./input { read_terms }
+import ./problems { problems_of }
 
 // It's a, b, c, d from the top down. c is also under e, and a is under itself.
 const web = "id,broader\na,a\nb,a\nc,b|e\nd,c\ne,\n"
 
 fn decided(rows: Str, terms: Str = web) -> Decisions {
   read_decisions("action,id,broader\n{rows}", read_terms(terms))
-}
-
-fn problems_of(rows: Str, terms: Str = web) -> List<Text> {
-  _ = decided(rows, terms) catch e {
-    return e.problems.map(problem => "{problem.line}: {problem.message}")
-  }
-
-  []
 }
 
 test "a strike takes out just its link, and counts once" {
@@ -31,17 +24,20 @@ test "the columns may come in any order and among others, but none may be missin
 }
 
 test "every unknown action or id is listed, and every strike of a link that isn't there" {
-  expect problems_of("strike,c,a\ncut,x,B\nstrike,c,\n,,\nstrike,c,b|e\nstrike,b,c\n") == [
-    "2: the thesaurus has no link from \"c\" up to \"a\"",
-    "3: there's no action \"cut\"",
-    "3: the thesaurus has no subject \"x\"",
-    "3: the thesaurus has no subject \"B\"",
-    "4: the thesaurus has no link from \"c\" up to \"\"",
-    "5: there's no action \"\"",
-    "5: the thesaurus has no subject \"\"",
-    "6: the thesaurus has no subject \"b|e\"",
-    "7: the thesaurus has no link from \"b\" up to \"c\"",
-  ]
+  expect problems_of(
+    () => decided("strike,c,a\ncut,x,B\nstrike,c,\n,,\nstrike,c,b|e\nstrike,b,c\n")
+  )
+    == [
+      "2: the thesaurus has no link from \"c\" up to \"a\"",
+      "3: there's no action \"cut\"",
+      "3: the thesaurus has no subject \"x\"",
+      "3: the thesaurus has no subject \"B\"",
+      "4: the thesaurus has no link from \"c\" up to \"\"",
+      "5: there's no action \"\"",
+      "5: the thesaurus has no subject \"\"",
+      "6: the thesaurus has no subject \"b|e\"",
+      "7: the thesaurus has no link from \"b\" up to \"c\"",
+    ]
 }
 
 test "a subject may be placed at the top or under any other above it, and a repeat counts once" {
@@ -50,18 +46,18 @@ test "a subject may be placed at the top or under any other above it, and a repe
 }
 
 test "a place under a subject that isn't above is refused, and so is one under itself" {
-  expect problems_of("place,b,e\nplace,c,d\nplace,a,a\n")
+  expect problems_of(() => decided("place,b,e\nplace,c,d\nplace,a,a\n"))
     == ["2: \"e\" isn't above \"b\"", "3: \"d\" isn't above \"c\"", "4: \"a\" isn't above \"a\""]
 }
 
 test "what's above is judged after every strike, and before any place" {
-  expect problems_of("place,d,a\nstrike,c,b\n") == ["2: \"a\" isn't above \"d\""]
-  expect problems_of("strike,c,b\nplace,c,b\n") == ["3: \"b\" isn't above \"c\""]
-  expect problems_of("place,c,e\nplace,d,a\n").is_empty()
+  expect problems_of(() => decided("place,d,a\nstrike,c,b\n")) == ["2: \"a\" isn't above \"d\""]
+  expect problems_of(() => decided("strike,c,b\nplace,c,b\n")) == ["3: \"b\" isn't above \"c\""]
+  expect problems_of(() => decided("place,c,e\nplace,d,a\n")).is_empty()
 }
 
 test "a second, different place is refused" {
-  expect problems_of("place,c,b\nplace,c,e\nplace,c,b\nplace,c,\n") == [
+  expect problems_of(() => decided("place,c,b\nplace,c,e\nplace,c,b\nplace,c,\n")) == [
     "3: \"c\" already has another place, on line 2",
     "5: \"c\" already has another place, on line 2",
   ]
@@ -70,7 +66,7 @@ test "a second, different place is refused" {
 test "each place in a circle is listed once, and only if nothing else is wrong" {
   looped = "id,broader\na,b\nb,c\nc,a\nd,a\n"
   rows = "place,d,a\nplace,c,a\nplace,a,c\nplace,c,a\nplace,b,c\n"
-  expect problems_of(rows, looped)
+  expect problems_of(() => decided(rows, looped))
     == ["3: \"c\" is in a circle of places", "4: \"a\" is in a circle of places"]
-  expect problems_of("{rows}cut,a,b\n", looped) == ["7: there's no action \"cut\""]
+  expect problems_of(() => decided("{rows}cut,a,b\n", looped)) == ["7: there's no action \"cut\""]
 }

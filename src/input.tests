@@ -1,14 +1,9 @@
 import random
+import ./problems { problems_of }
 
 const web = "id,name,broader\nmt,\"Therapy, music\", mu | me||mu\nmu,Music,\n me ,Medicine,\n"
 
-fn problems_of(terms: Str, records: Str = "id,subjects\n") -> List<Text> {
-  _ = read_records(records, read_terms(terms), 3) catch e {
-    return e.problems.map(problem => "{problem.line}: {problem.message}")
-  }
-
-  []
-}
+fn records_of(text: Str, terms: Str = web) -> Records { read_records(text, read_terms(terms), 3) }
 
 test "a subject may come before its parents, and ids are trimmed" {
   terms = read_terms(web)
@@ -22,13 +17,13 @@ test "a spreadsheet's export is read, and the id stands in for a missing name" {
 }
 
 test "a book has its own limit, or else the usual one" {
-  records = read_records("id,subjects,tag_limit\nb1,me|mt,\nb2,, 7\n", read_terms(web), 3)
+  records = records_of("id,subjects,tag_limit\nb1,me|mt,\nb2,, 7\n")
   expect records.books.map(book => book.tags) == [[2, 0], []]
   expect records.books.map(book => book.tag_limit) == [3, 7]
 }
 
 test "all of a thesaurus's problems are listed, by line" {
-  expect problems_of("id,broader\na,A\na,\n ,a\nb|c,\n") == [
+  expect problems_of(() => read_terms("id,broader\na,A\na,\n ,a\nb|c,\n")) == [
     "2: the thesaurus has no subject \"A\"",
     "3: the id \"a\" is already on line 2",
     "4: the id is blank",
@@ -37,27 +32,27 @@ test "all of a thesaurus's problems are listed, by line" {
 }
 
 test "all of the books' problems are listed, by line" {
-  expect problems_of(web, "id,subjects\nb1,art|mu\nb1,me\n")
+  expect problems_of(() => records_of("id,subjects\nb1,art|mu\nb1,me\n"))
     == ["2: the thesaurus has no subject \"art\"", "3: the id \"b1\" is already on line 2"]
 }
 
 test "a bad tag limit is refused" {
   limit = each("0", "-1", "2.5", "few", "99999999999999999999")
-  expect problems_of(web, "id,subjects,tag_limit\nb1,mu,{limit}\n")
+  expect problems_of(() => records_of("id,subjects,tag_limit\nb1,mu,{limit}\n"))
     == ["2: tag_limit has to be a whole number, and at least 1"]
 }
 
 test "a file of the wrong shape is refused" {
-  expect problems_of("") == ["1: there's no column called id"]
-  expect problems_of(web, "id,title\n") == ["1: there's no column called subjects"]
-  expect problems_of("id,ID,broader\n") == ["1: two columns are called id"]
-  expect problems_of("id,broader\na,\"b\n") == ["2: a quote isn't closed"]
+  expect problems_of(() => read_terms("")) == ["1: there's no column called id"]
+  expect problems_of(() => records_of("id,title\n")) == ["1: there's no column called subjects"]
+  expect problems_of(() => read_terms("id,ID,broader\n")) == ["1: two columns are called id"]
+  expect problems_of(() => read_terms("id,broader\na,\"b\n")) == ["2: a quote isn't closed"]
 }
 
 test "a damaged file is read or refused, with no panic" (position: u8, byte: u8) {
   var damaged = copy web.bytes
   damaged[Int(position) % damaged.size] = byte
-  _ = problems_of(damaged.utf8_lossy(), "id,subjects\nb1,mt\n")
+  _ = problems_of(() => records_of("id,subjects\nb1,mt\n", terms: damaged.utf8_lossy()))
 }
 
 test "the columns that aren't used may share a name" {
@@ -69,11 +64,12 @@ test "the columns that aren't used may share a name" {
 
 test "a column that's used can't be repeated" {
   name = each("id", "subjects", "tag_limit")
-  expect problems_of(web, "id,subjects,tag_limit,{name}\n") == ["1: two columns are called {name}"]
+  expect problems_of(() => records_of("id,subjects,tag_limit,{name}\n"))
+    == ["1: two columns are called {name}"]
 }
 
 test "every row with the wrong number of cells is listed" {
-  expect problems_of("id,broader\na\nb,a\n\nc,a,b\nd,\"a\n") == [
+  expect problems_of(() => read_terms("id,broader\na\nb,a\n\nc,a,b\nd,\"a\n")) == [
     "2: a row has a different number of cells than the header",
     "5: a row has a different number of cells than the header",
     "6: a quote isn't closed",
@@ -100,16 +96,17 @@ test "a book's limit comes from the one column that spells taglimit, and no othe
     letters => any_spelling(edit rng, letters)
   )
   for other in others {
-    records = read_records("id,{other},subjects,{name}\nb1,2,mt,1\nb2,2,mt,\n", read_terms(web), 3)
+    records = records_of("id,{other},subjects,{name}\nb1,2,mt,1\nb2,2,mt,\n")
     expect records.books.map(book => book.tag_limit) == [1, 3]
     expect records.sheet.header.cells == ["id", other, "subjects", name]
   }
 
-  expect problems_of(web, "id,{name},subjects,{again}\n") == ["1: two columns are called tag_limit"]
+  expect problems_of(() => records_of("id,{name},subjects,{again}\n"))
+    == ["1: two columns are called tag_limit"]
 }
 
 test "no other column's name ignores hyphens, underscores or spaces inside it" {
-  expect problems_of(web, "id,sub-jects\n") == ["1: there's no column called subjects"]
-  expect problems_of("i d,broader\n") == ["1: there's no column called id"]
+  expect problems_of(() => records_of("id,sub-jects\n")) == ["1: there's no column called subjects"]
+  expect problems_of(() => read_terms("i d,broader\n")) == ["1: there's no column called id"]
   expect read_terms("id,_id,na me,broader\nmu,x,Music,\n").names == ["mu"]
 }

@@ -1,0 +1,10 @@
+import ./input { Invalid }
+
+// Returns each problem that reading a file is refused for, after its line.
+pub fn problems_of<T: Owned>(read_file: fn() -> T fails Invalid) -> List<Text> {
+  _ = read_file() catch e {
+    return e.problems.map(problem => "{problem.line}: {problem.message}")
+  }
+
+  []
+}
