@@ -147,6 +147,19 @@ test "a place that a later strike cuts off is refused" with scenarios {
   })
 }
 
+test "a circle of places is refused" with scenarios {
+  with_tool(() => {
+    write_file("web.csv", "id,broader\nrhythm,meter\nmeter,rhythm\n")
+    write_file("books.csv", "id,subjects\nb1,meter\n")
+    write_decisions("place,rhythm,meter\nplace,meter,rhythm\n")
+    expect run_command(command(max_depth: 3, max_tags: 3, decisions: "d.csv")) == CommandResult {
+      exit_code: 1,
+      stderr: "subject-tree: d.csv:2: \"rhythm\" is in a circle of places\n"
+        + "subject-tree: d.csv:3: \"meter\" is in a circle of places\n",
+    }
+  })
+}
+
 test "each place that's over the depth limit is refused, with its depth" with scenarios {
   with_tool(() => {
     write_therapy_catalog()

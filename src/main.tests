@@ -23,11 +23,86 @@ test "it writes the cross-references" with scenarios {
   })
 }
 
+test "a loop is turned so that one tag keeps all of a book's routes" with scenarios {
+  with_tool(() => {
+    write_file("web.csv", "id,broader\nrhythm,meter\nmeter,rhythm\ndrums,rhythm\n")
+    write_file("books.csv", "id,subjects\nb1,drums\n")
+    expect run_command(command(max_depth: 3, max_tags: 1)).stdout == """
+      Subjects: 3 in the tree, 0 folded
+      Loops broken: 1
+      Books: 1 in all, 0 with added tags, 0 with lost routes
+      Tags added: 0
+      Routes: 3 before, 3 after
+        gained: 0
+        kept by added tags: 0
+        lost to the depth limit: 0
+        lost to tag limits: 0
+
+      """
+    expect read_file("new/tree.csv")
+      == "id,name,parent,depth\nmeter,meter,,1\nrhythm,rhythm,meter,2\ndrums,drums,rhythm,3\n"
+  })
+}
+
+test "a book that comes with too many tags keeps the most useful, in their order" with scenarios {
+  with_tool(() => {
+    write_file("web.csv", "id,broader\nmusic,\nmedicine,\nlaw,\njazz,music\nclinics,medicine\n")
+    write_file("books.csv", "id,subjects,tag_limit\nb1,music|jazz|law,\nb2,law|jazz|clinics,\n")
+    expect run_command(command()).stdout == """
+      Subjects: 5 in the tree, 0 folded
+      Loops broken: 0
+      Books: 2 in all, 0 with added tags, 1 with lost routes
+      Tags added: 0
+      Routes: 8 before, 7 after
+        gained: 0
+        kept by added tags: 0
+        lost to the depth limit: 0
+        lost to tag limits: 1
+
+      """
+    expect read_file("new/books.csv") == "id,subjects,tag_limit\nb1,jazz|law,\nb2,jazz|clinics,\n"
+  })
+}
+
+test "a spreadsheet's untidy export is moved like any other" with scenarios {
+  with_tool(() => {
+    write_file(
+      "web.csv",
+      "\u{feff}Note, Broader ,ID,Note\r\nx,music,music,y\r\n,|music| , jazz ,\r\n",
+    )
+    write_file("books.csv", "Subjects,ID\r\njazz| jazz |,b1\r\n,b2\r\n")
+    expect run_command(command(max_tags: 1)).stdout == """
+      Subjects: 2 in the tree, 0 folded
+      Loops broken: 1
+      Books: 2 in all, 0 with added tags, 0 with lost routes
+      Tags added: 0
+      Routes: 2 before, 2 after
+        gained: 0
+        kept by added tags: 0
+        lost to the depth limit: 0
+        lost to tag limits: 0
+
+      """
+  })
+}
+
 test "files with no rows give results with no rows" with scenarios {
   with_tool(() => {
     write_file("web.csv", "id,broader\n")
     write_file("books.csv", "id,subjects\n")
-    expect run_command(command()).exit_code == 0
+    run = run_command(command(max_depth: each(1, 2), max_tags: each(1, 2)))
+    expect run.exit_code == 0 and run.stdout == """
+      Subjects: 0 in the tree, 0 folded
+      Loops broken: 0
+      Books: 0 in all, 0 with added tags, 0 with lost routes
+      Tags added: 0
+      Routes: 0 before, 0 after
+        gained: 0
+        kept by added tags: 0
+        lost to the depth limit: 0
+        lost to tag limits: 0
+
+      """
     expect read_file("new/tree.csv") == "id,name,parent,depth\n"
   })
 }
@@ -75,9 +150,21 @@ test "invalid input is reported by file and line, and nothing is written" with s
   })
 }
 
+test "an invalid thesaurus is reported before invalid books or a full folder" with scenarios {
+  with_tool(() => {
+    write_file("web.csv", "id,broader\nmusic,\njazz,Music\n")
+    write_file("books.csv", "id,subjects\nb1,blues\n")
+    write_file("new/keep.txt", "an earlier run\n")
+    expect run_command(command(max_depth: 3, max_tags: 3)) == CommandResult {
+      exit_code: 1,
+      stderr: "subject-tree: web.csv:3: the thesaurus has no subject \"Music\"\n",
+    }
+  })
+}
+
 test "a missing file or a bad option exits with 2" with scenarios {
   with_tool(() => {
-    expect run_command(command(thesaurus: "gone.csv"))
+    expect run_command(each(command(thesaurus: "gone.csv"), command(books: "gone.csv")))
       == CommandResult { exit_code: 2, stderr: "subject-tree: gone.csv: no such file or folder\n" }
     expect run_command(command(max_depth: 0)).exit_code == 2
     expect run_command(command(max_tags: 0)).exit_code == 2

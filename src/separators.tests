@@ -161,6 +161,17 @@ test "an id that runs into the separator is refused only before another id" with
   })
 }
 
+test "only the book whose id runs into the separator is listed" with scenarios {
+  with_tool(() => {
+    write_file("web.csv", "id,broader\nmusic:,\njazz,\n")
+    write_file("books.csv", "id,subjects\nb1,jazz|music:\nb2,music:|jazz\n")
+    expect run_command(command(max_depth: 1, separator: "::")) == CommandResult {
+      exit_code: 2,
+      stderr: "subject-tree: books.csv:3: --separator \"::\" would split an id in \"music:|jazz\"\n",
+    }
+  })
+}
+
 test "a semicolon with a space is refused if the semicolon would split an id" with scenarios {
   with_tool(() => {
     write_rock_catalog("b1,jazz,\nb2,rock;pop|jazz,\n")
