@@ -5,11 +5,9 @@ import ./input { Records, Terms }
 import ./migration { Migration, migrate }
 import ./outline { outline }
 import ./references { Reference, cross_references }
+import ./separators { Separator, all_read_back, reads_back }
 import ./thesaurus { Link, Subject, places_add_no_route, routes_are_above_tags }
 import ./trees { Limit }
-
-// What goes between a book's ids in books.csv.
-pub type Separator = Text where not it.is_empty() and not it.has('\n') and not it.has('\r')
 
 // The old catalog, and what becomes of it.
 pub type Catalog {
@@ -84,6 +82,11 @@ pub fn Catalog.new(
   })
 
   Catalog { terms, records, decisions, moved, effects }
+}
+
+// The ids of a book's new tags.
+pub fn Catalog.tag_ids(self, at: Size) -> List<Str> {
+  @moved.new_tags[at].map(tag => @terms.ids[tag][..])
 }
 
 spec fn Catalog.is_tree_row(self, row: [Text], subject: Subject) -> Bool {
@@ -186,66 +189,9 @@ fn Catalog.decision_row(self, action: Action, subject: Subject, parent: Subject?
   [action.name, @terms.ids[subject], @terms.id_or_blank(parent), @terms.names[subject]]
 }
 
-// Whether splitting the cell gives back just these tags' ids, in order.
-spec fn Catalog.spells(self, cell: [u8], tags: [Subject], separator: Separator) -> Bool {
-  if tags.is_empty() { return cell.is_empty() }
-  ids = cell.text_parts(separator)
-  ids.size == tags.size
-    and every at, tag in tags { @moved.tree.survives(tag) and ids[at] == @terms.ids[tag] }
-}
-
-// Whether it's safe to split at just the separator's ; or , and then trim the spaces around it.
-spec fn Catalog.avoids_mark(self, tags: [Subject], separator: Separator) -> Bool {
-  mark = separator.trim_chars(" ")
-  if mark == ";" or mark == "," {
-    every tag in tags { not @terms.ids[tag].contains(mark) }
-  }
-}
-
-spec fn Catalog.reads_back(self, at: Int, separator: Separator) -> Bool {
-  tags = @moved.new_tags[at]
-  @spells(tags.map(tag => @terms.ids[tag]).join(separator), tags, separator)
-    and @avoids_mark(tags, separator)
-}
-
-// Whether every book's ids can be told apart, with this between them.
-pub spec fn Catalog.can_use(self, separator: Separator) -> Bool {
-  every at in 0..@records.books.size { @reads_back(at, separator) }
-}
-
-pub fn Catalog.tag_ids(self, at: Size) -> List<Str> {
-  @moved.new_tags[at].map(tag => @terms.ids[tag][..])
-}
-
-// Whether a loader would find other ids in the book's cell than were put there. That happens if one
-// holds the separator, or runs into it, as when "a:" comes before "::". A loader may
-// split at a bare ; or , and trim, so spaces around one of those don't protect an id that holds it.
-fn Catalog.is_misread(self, at: Size, separator: Separator) -> Bool {
-  claim result != @reads_back(at, separator)
-  claim if separator == "|" { not result }
-
-  (ids, mark) = (@tag_ids(at), separator.trim_chars(" "))
-  if (mark == ";" or mark == ",") and ids.any(id => id.contains(mark)) { return true }
-  not ids.is_empty() and ids.join(separator).split_text(separator) != ids
-}
-
-// The books that the new catalog would load with the wrong subjects, if they were saved.
-pub fn Catalog.misread_books(self, separator: Separator) -> List<Size> {
-  claim every at in 0..@records.books.size { result.has(at) != @reads_back(at, separator) }
-  claim result.is_empty() == @can_use(separator)
-  claim if separator == "|" { result.is_empty() }
-
-  var misread = List<Size>()
-  for at in 0..@records.books.size {
-    if @is_misread(at, separator) { misread.push(at) }
-  }
-
-  misread
-}
-
 // A book's row of books.csv.
 pub fn Catalog.book_row(self, at: Size, separator: Separator) -> List<Text> {
-  proved require @can_use(separator)
+  proved require all_read_back(self, separator)
 
   // It's the row that was read, with the book's new tags as its subjects.
   spec read_cells = @records.sheet.rows[at].cells
@@ -253,8 +199,7 @@ pub fn Catalog.book_row(self, at: Size, separator: Separator) -> List<Text> {
     column == @records.subjects_column or cell == read_cells[column]
   }
 
-  claim @spells(result[@records.subjects_column], @moved.new_tags[at], separator)
-  claim @avoids_mark(@moved.new_tags[at], separator)
+  claim reads_back(self, at, result[@records.subjects_column], separator)
 
   var cells = copy @records.sheet.rows[at].cells
   cells[@records.subjects_column] = @tag_ids(at).join(separator)

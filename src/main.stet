@@ -4,11 +4,12 @@ import cli
 import error
 import io
 import system
-import ./catalog { Catalog, Separator }
+import ./catalog { Catalog }
 import ./decisions { Decisions, read_decisions }
 import ./input
 import ./output
 import ./reports
+import ./separators { Separator, refuse_misread_books }
 import ./trees { Limit }
 
 const exit_invalid_input: u8 = 1
@@ -73,7 +74,10 @@ fn run(options: Options) {
     fail refuse(options.decisions else panic("only a decision can be refused here"), invalid)
   }
 
-  refuse_misread_books(catalog, separator, options.books)
+  refuse_misread_books(catalog, separator) catch invalid {
+    fail refuse(options.books, invalid, exit_bad_option)
+  }
+
   output.save(catalog, separator, options.out.path()) catch e { fail not_saved(options.out, e) }
 
   for line in reports.summary(catalog, shows_decisions: options.decisions is not none) {
@@ -92,17 +96,6 @@ fn read_separator(argument: Str) -> Separator {
   fail Stopped { exit_code: exit_bad_option }
 }
 
-fn refuse_misread_books(catalog: Catalog, separator: Separator, file: cli.File) {
-  misread = catalog.misread_books(separator)
-  for at in misread {
-    (line, ids) =
-      (catalog.records.sheet.rows[at].line, catalog.tag_ids(at).join(input.id_separator))
-    complain("{file.text()}:{line}: --separator \"{separator}\" would split an id in \"{ids}\"")
-  }
-
-  if not misread.is_empty() { fail Stopped { exit_code: exit_bad_option } }
-}
-
 fn load<T: Owned>(file: cli.File, parse: fn(Str) -> T fails input.Invalid) -> T {
   text = io.read_text(file.path()) catch e {
     complain("{e.unquoted()}")
@@ -112,9 +105,9 @@ fn load<T: Owned>(file: cli.File, parse: fn(Str) -> T fails input.Invalid) -> T 
   parse(text) catch invalid { fail refuse(file, invalid) }
 }
 
-fn refuse(file: cli.File, invalid: input.Invalid) -> Stopped {
+fn refuse(file: cli.File, invalid: input.Invalid, exit_code: u8 = exit_invalid_input) -> Stopped {
   for problem in invalid.problems { complain("{file.text()}:{problem.line}: {problem.message}") }
-  Stopped { exit_code: exit_invalid_input }
+  Stopped { exit_code }
 }
 
 fn not_saved(folder: cli.File, reason: error.Error) -> Stopped {

@@ -5,8 +5,9 @@ import file_trees
 import io
 import system
 import unix { FileInfo }
-import ./catalog { Catalog, Separator }
+import ./catalog { Catalog }
 import ./reports { browsing_rows, loop_rows, loss_rows }
+import ./separators { Separator, all_read_back }
 
 // A report is opened in a spreadsheet, so its cells are escaped to keep them from running as
 // formulas. The other files are loaded by the catalog or a later run, and have to be exact.
@@ -41,7 +42,7 @@ fn is_taken(folder: Path) -> Bool {
 
 // It never replaces a folder that has anything in it, so it can't overwrite an input.
 pub fn save(catalog: Catalog, separator: Separator, folder: Path) {
-  proved require catalog.can_use(separator)
+  proved require all_read_back(catalog, separator)
 
   options = system.TreeOptions {
     max_total_bytes: system.no_limit,
@@ -57,7 +58,7 @@ pub fn save(catalog: Catalog, separator: Separator, folder: Path) {
 }
 
 fn OutputFile.write<E>(self, catalog: Catalog, separator: Separator, add: fn([u8]) fails E) {
-  proved require catalog.can_use(separator)
+  proved require all_read_back(catalog, separator)
 
   // Each file that's loaded gets its header and then all of its rows, unescaped.
   claim before csv.Writer.write_row(writer, cells) {
@@ -106,7 +107,7 @@ fn OutputFile.write<E>(self, catalog: Catalog, separator: Separator, add: fn([u8
 }
 
 fn OutputFile.rows<E>(self, catalog: Catalog, separator: Separator, add_row: fn([Text]) fails E) {
-  proved require catalog.can_use(separator)
+  proved require all_read_back(catalog, separator)
 
   match self {
     :tree => {
