@@ -7,6 +7,7 @@ import system
 import unix { FileInfo }
 import ./catalog { Catalog }
 import ./reports { browsing_rows, loop_rows, loss_rows }
+import ./rows { book_row, freeze_rows, reference_rows, tree_rows }
 import ./separators { Separator, all_read_back }
 
 // A report is opened in a spreadsheet, so its cells are escaped to keep them from running as
@@ -65,18 +66,18 @@ fn OutputFile.write<E>(self, catalog: Catalog, separator: Separator, add: fn([u8
     done = csv.Writer.write_row.calls.size
     match self {
       :tree =>
-        not writer.escapes_formulas() and ([tree_header] + catalog.tree_rows()).get(done) == cells
+        not writer.escapes_formulas() and ([tree_header] + tree_rows(catalog)).get(done) == cells
       :cross_references => not writer.escapes_formulas()
-        and ([references_header] + catalog.reference_rows()).get(done) == cells
+        and ([references_header] + reference_rows(catalog)).get(done) == cells
       :books => not writer.escapes_formulas()
         and done <= catalog.records.books.size
         and if done == 0 {
           cells == catalog.records.sheet.header.cells
         } else {
-          cells == catalog.book_row(done - 1, separator)
+          cells == book_row(catalog, done - 1, separator)
         }
       :freeze => not writer.escapes_formulas()
-        and ([freeze_header] + catalog.freeze_rows()).get(done) == cells
+        and ([freeze_header] + freeze_rows(catalog)).get(done) == cells
       else => true
     }
   }
@@ -84,10 +85,10 @@ fn OutputFile.write<E>(self, catalog: Catalog, separator: Separator, add: fn([u8
   claim if succeeds {
     rows = csv.Writer.write_row.calls.size - 1
     match self {
-      :tree => rows == catalog.tree_rows().size
-      :cross_references => rows == catalog.reference_rows().size
+      :tree => rows == tree_rows(catalog).size
+      :cross_references => rows == reference_rows(catalog).size
       :books => rows == catalog.records.sheet.rows.size
-      :freeze => rows == catalog.freeze_rows().size
+      :freeze => rows == freeze_rows(catalog).size
       else => true
     }
   }
@@ -112,19 +113,19 @@ fn OutputFile.rows<E>(self, catalog: Catalog, separator: Separator, add_row: fn(
   match self {
     :tree => {
       add_row(tree_header)
-      for row in catalog.tree_rows() { add_row(row) }
+      for row in tree_rows(catalog) { add_row(row) }
     }
     :cross_references => {
       add_row(references_header)
-      for row in catalog.reference_rows() { add_row(row) }
+      for row in reference_rows(catalog) { add_row(row) }
     }
     :books => {
       add_row(catalog.records.sheet.header.cells)
-      for at in 0..catalog.records.books.size { add_row(catalog.book_row(at, separator)) }
+      for at in 0..catalog.records.books.size { add_row(book_row(catalog, at, separator)) }
     }
     :freeze => {
       add_row(freeze_header)
-      for row in catalog.freeze_rows() { add_row(row) }
+      for row in freeze_rows(catalog) { add_row(row) }
     }
     :browsing => browsing_rows(catalog, add_row)
     :lost_routes => loss_rows(catalog, add_row)
