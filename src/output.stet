@@ -6,8 +6,10 @@ import io
 import system
 import unix { FileInfo }
 import ./catalog { Catalog }
-import ./reports { browsing_rows, loop_rows, loss_rows }
-import ./rows { book_row, freeze_rows, reference_rows, tree_rows }
+import ./reports
+import ./rows {
+  book_row, freeze_header, freeze_rows, reference_rows, references_header, tree_header, tree_rows,
+}
 import ./separators { Separator, all_read_back }
 
 // A report is opened in a spreadsheet, so its cells are escaped to keep them from running as
@@ -22,9 +24,6 @@ table OutputFile   | is_report: Bool {
   loops            | true
 }
 
-const tree_header: List<Text> = ["id", "name", "parent", "depth"]
-const references_header: List<Text> = ["from", "from_name", "kind", "to", "to_name"]
-const freeze_header: List<Text> = ["action", "id", "broader", "name"]
 const chunk_bytes = 1 << 16
 
 // Fails as `save` would if the name is taken, or its parent is missing. It only looks, so the
@@ -83,12 +82,12 @@ fn OutputFile.write<E>(self, catalog: Catalog, separator: Separator, add: fn([u8
   }
 
   claim if succeeds {
-    rows = csv.Writer.write_row.calls.size - 1
+    written = csv.Writer.write_row.calls.size - 1
     match self {
-      :tree => rows == tree_rows(catalog).size
-      :cross_references => rows == reference_rows(catalog).size
-      :books => rows == catalog.records.sheet.rows.size
-      :freeze => rows == freeze_rows(catalog).size
+      :tree => written == tree_rows(catalog).size
+      :cross_references => written == reference_rows(catalog).size
+      :books => written == catalog.records.sheet.rows.size
+      :freeze => written == freeze_rows(catalog).size
       else => true
     }
   }
@@ -99,7 +98,7 @@ fn OutputFile.write<E>(self, catalog: Catalog, separator: Separator, add: fn([u8
     csv.Writer.for_programs(',', line_ending: :lf)
   }
 
-  @rows(catalog, separator, cells => {
+  @add_rows(catalog, separator, cells => {
     sheet.write_row(cells)
     if sheet.pending_bytes() >= chunk_bytes { add(sheet.take_text()) }
   })
@@ -107,28 +106,22 @@ fn OutputFile.write<E>(self, catalog: Catalog, separator: Separator, add: fn([u8
   add(sheet.take_text())
 }
 
-fn OutputFile.rows<E>(self, catalog: Catalog, separator: Separator, add_row: fn([Text]) fails E) {
+// Each file passes on its header, and then its rows.
+fn OutputFile.add_rows<E>(
+  self,
+  catalog: Catalog,
+  separator: Separator,
+  add_row: fn([Text]) fails E,
+) {
   proved require all_read_back(catalog, separator)
 
   match self {
-    :tree => {
-      add_row(tree_header)
-      for row in tree_rows(catalog) { add_row(row) }
-    }
-    :cross_references => {
-      add_row(references_header)
-      for row in reference_rows(catalog) { add_row(row) }
-    }
-    :books => {
-      add_row(catalog.records.sheet.header.cells)
-      for at in 0..catalog.records.books.size { add_row(book_row(catalog, at, separator)) }
-    }
-    :freeze => {
-      add_row(freeze_header)
-      for row in freeze_rows(catalog) { add_row(row) }
-    }
-    :browsing => browsing_rows(catalog, add_row)
-    :lost_routes => loss_rows(catalog, add_row)
-    :loops => loop_rows(catalog, add_row)
+    :tree => rows.tree_file(catalog, add_row)
+    :cross_references => rows.references_file(catalog, add_row)
+    :books => rows.books_file(catalog, separator, add_row)
+    :freeze => rows.freeze_file(catalog, add_row)
+    :browsing => reports.browsing_file(catalog, add_row)
+    :lost_routes => reports.lost_routes_file(catalog, add_row)
+    :loops => reports.loops_file(catalog, add_row)
   }
 }

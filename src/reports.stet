@@ -6,7 +6,7 @@ import ./effects { Cause, LostRoute, lost_routes }
 import ./loops { LoopLink, loop_links, suspect_loops }
 import ./thesaurus { Link }
 
-pub fn browsing_rows<E>(catalog: Catalog, add_row: fn([Text]) fails E) {
+pub fn browsing_file<E>(catalog: Catalog, add_row: fn([Text]) fails E) {
   add_row([
     "id", "name", "before", "after", "gained", "lost", "lost_to", "kept_by_added_tags",
     "tagged_before", "tagged_after",
@@ -29,7 +29,7 @@ pub fn browsing_rows<E>(catalog: Catalog, add_row: fn([Text]) fails E) {
   }
 }
 
-pub fn loss_rows<E>(catalog: Catalog, add_row: fn([Text]) fails E) {
+pub fn lost_routes_file<E>(catalog: Catalog, add_row: fn([Text]) fails E) {
   Catalog { terms, records, decisions, moved, .. } = catalog
   add_row(["book", "subject", "name", "lost_to"])
   for at, book in records.books {
@@ -41,7 +41,7 @@ pub fn loss_rows<E>(catalog: Catalog, add_row: fn([Text]) fails E) {
   }
 }
 
-pub fn loop_rows<E>(catalog: Catalog, add_row: fn([Text]) fails E) {
+pub fn loops_file<E>(catalog: Catalog, add_row: fn([Text]) fails E) {
   terms = catalog.terms
   add_row(["loop", "id", "name", "broader", "broader_name", "link"])
   for LoopLink { number, subject, parent } in loop_links(terms.thesaurus) {

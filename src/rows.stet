@@ -6,6 +6,13 @@ import ./references { Reference, cross_references }
 import ./separators { Separator, all_read_back, reads_back }
 import ./thesaurus { Link, Subject }
 
+pub const tree_header: List<Text> = ["id", "name", "parent", "depth"]
+
+pub fn tree_file<E>(catalog: Catalog, add_row: fn([Text]) fails E) {
+  add_row(tree_header)
+  for row in tree_rows(catalog) { add_row(row) }
+}
+
 spec fn is_tree_row(catalog: Catalog, row: [Text], subject: Subject) -> Bool {
   tree = catalog.moved.tree
   [id, name, parent, depth] = row else return false
@@ -58,6 +65,13 @@ fn tree_row(catalog: Catalog, subject: Subject) -> List<Text> {
     parent,
     "{catalog.moved.tree.depths[subject]}",
   ]
+}
+
+pub const references_header: List<Text> = ["from", "from_name", "kind", "to", "to_name"]
+
+pub fn references_file<E>(catalog: Catalog, add_row: fn([Text]) fails E) {
+  add_row(references_header)
+  for row in reference_rows(catalog) { add_row(row) }
 }
 
 spec fn is_reference_row(catalog: Catalog, row: [Text], reference: Reference) -> Bool {
@@ -143,6 +157,13 @@ pub proof fn no_old_id_is_stranded(
   prove tree.survives(subject) or see.is_due(catalog.decisions.mended, tree)
 }
 
+pub fn books_file<E>(catalog: Catalog, separator: Separator, add_row: fn([Text]) fails E) {
+  proved require all_read_back(catalog, separator)
+
+  add_row(catalog.records.sheet.header.cells)
+  for at in 0..catalog.records.books.size { add_row(book_row(catalog, at, separator)) }
+}
+
 // A book's row of books.csv.
 pub fn book_row(catalog: Catalog, at: Size, separator: Separator) -> List<Text> {
   proved require all_read_back(catalog, separator)
@@ -158,6 +179,13 @@ pub fn book_row(catalog: Catalog, at: Size, separator: Separator) -> List<Text> 
   var cells = copy catalog.records.sheet.rows[at].cells
   cells[catalog.records.subjects_column] = catalog.tag_ids(at).join(separator)
   cells
+}
+
+pub const freeze_header: List<Text> = ["action", "id", "broader", "name"]
+
+pub fn freeze_file<E>(catalog: Catalog, add_row: fn([Text]) fails E) {
+  add_row(freeze_header)
+  for row in freeze_rows(catalog) { add_row(row) }
 }
 
 spec fn is_freeze_row(
