@@ -58,13 +58,9 @@ pub fn tree_rows(catalog: Catalog) -> List<List<Text>> {
 fn tree_row(catalog: Catalog, subject: Subject) -> List<Text> {
   claim if catalog.moved.tree.survives(subject) { is_tree_row(catalog, result, subject) }
 
-  parent = catalog.terms.id_or_blank(catalog.moved.tree.parents[subject])
-  [
-    catalog.terms.ids[subject],
-    catalog.terms.names[subject],
-    parent,
-    "{catalog.moved.tree.depths[subject]}",
-  ]
+  (terms, tree) = (catalog.terms, catalog.moved.tree)
+  parent = terms.id_or_blank(tree.parents[subject])
+  [terms.ids[subject], terms.names[subject], parent, "{tree.depths[subject]}"]
 }
 
 pub const references_header: List<Text> = ["from", "from_name", "kind", "to", "to_name"]
@@ -116,13 +112,8 @@ fn reference_row(catalog: Catalog, reference: Reference) -> List<Text> {
   }
 
   Reference { from, kind, to } = reference
-  [
-    catalog.terms.ids[from],
-    catalog.terms.names[from],
-    kind.words,
-    catalog.terms.ids[to],
-    catalog.terms.names[to],
-  ]
+  terms = catalog.terms
+  [terms.ids[from], terms.names[from], kind.words, terms.ids[to], terms.names[to]]
 }
 
 spec fn redirects(row: [Text], id: Str) -> Bool {
@@ -230,10 +221,10 @@ pub fn freeze_rows(catalog: Catalog) -> List<List<Text>> {
       or any row in result { is_place_row(catalog, row, subject) }
   }
 
-  struck = catalog.terms.thesaurus.links().filter(link => catalog.decisions.strikes.has(link))
+  (terms, tree) = (catalog.terms, catalog.moved.tree)
+  struck = terms.thesaurus.links().filter(link => catalog.decisions.strikes.has(link))
   struck.map(link => decision_row(catalog, :strike, link.subject, link.parent))
-    + outline(catalog.moved.tree)
-      .map(it => decision_row(catalog, :place, it, catalog.moved.tree.parents[it]))
+    + outline(tree).map(it => decision_row(catalog, :place, it, tree.parents[it]))
 }
 
 fn decision_row(
@@ -244,10 +235,6 @@ fn decision_row(
 ) -> List<Text> {
   claim is_freeze_row(catalog, result, action.name, subject, parent)
 
-  [
-    action.name,
-    catalog.terms.ids[subject],
-    catalog.terms.id_or_blank(parent),
-    catalog.terms.names[subject],
-  ]
+  terms = catalog.terms
+  [action.name, terms.ids[subject], terms.id_or_blank(parent), terms.names[subject]]
 }
