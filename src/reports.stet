@@ -3,8 +3,9 @@
 import printf
 import ./catalog { Catalog }
 import ./effects { Cause, LostRoute, lost_routes }
-import ./loops { LoopLink, loop_links, suspect_loops }
+import ./loops { LoopLink, loop_links }
 import ./thesaurus { Link }
+import ./warnings { suspect_loops }
 
 pub fn browsing_file<E>(catalog: Catalog, add_row: fn([Text]) fails E) {
   add_row([
