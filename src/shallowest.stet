@@ -2,9 +2,8 @@
 part shallowest_lemmas
 
 import ./books { Book, count_by_subject }
-import ./loops { choose_tops }
 import ./thesaurus { Subject, Thesaurus, holds_within }
-import ./tops { above_top_is_below, are_tops, is_under }
+import ./tops { above_top_is_below, are_tops, choose_tops, is_under }
 import ./trees {
   Limit, Tree, all_reach_top, depth_is_exact, is_below_parent, reaches_top, size_suffices,
 }
