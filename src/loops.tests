@@ -9,3 +9,8 @@ test "loops are numbered from 1, in the file's order" {
   expect links.map(link => "{link.number}: {link.subject}>{link.parent}")
     == ["1: 1>2", "1: 2>1", "2: 3>3"]
 }
+
+test "loops that share a subject count as one, and a subject that's under itself counts too" {
+  expect count_loops(Thesaurus([[1], [0, 2], [1, 2], [3, 0], [3]])) == 2
+  expect count_loops(Thesaurus([[], [0]])) == 0
+}

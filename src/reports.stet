@@ -3,7 +3,7 @@
 import printf
 import ./catalog { Catalog }
 import ./effects { Cause, LostRoute, lost_routes }
-import ./loops { LoopLink, loop_links }
+import ./loops { LoopLink, count_loops, loop_links }
 import ./thesaurus { Link }
 import ./warnings { suspect_loops }
 
@@ -71,7 +71,7 @@ pub fn summary(catalog: Catalog, shows_decisions: Bool) -> List<Text> {
   counts = effects.by_subject
   var lines: List<Text> = [
     "Subjects: {terms.ids.size - folded} in the tree, {folded} folded",
-    "Loops broken: {loop_links(terms.thesaurus).last()?.number else 0}",
+    "Loops broken: {count_loops(terms.thesaurus)}",
   ]
 
   lines.append(loop_warnings(catalog))

@@ -11,9 +11,9 @@ pub data SuspectLoop { first: Subject, folded: Int }
 // Returns the loops of several subjects that have no top in the tree and have something folded,
 // with the most folded first.
 pub fn suspect_loops(thesaurus: Thesaurus, tree: Tree) -> List<SuspectLoop> {
-  firsts = Loops.of(thesaurus).groups
-    .filter(group => group.size > 1 and group.all(member => tree.parents[member] is not none))
-    .map(group => group[0])
+  firsts = Loops.of(thesaurus).members
+    .filter(members => members.size > 1 and members.all(it => tree.parents[it] is not none))
+    .map(members => members[0])
   folded = thesaurus.subjects().filter(subject => not tree.survives(subject))
   counts = count_within(thesaurus, firsts, folded)
   List
