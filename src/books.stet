@@ -53,7 +53,7 @@ pub spec fn Book.has_needed(self, tree: Tree, tags: [Subject]) -> Bool {
   }
 }
 
-// Whether every place that the book has is taken by a tag that it needs.
+// Whether the book is at its limit, and needs every one of these tags.
 pub spec fn Book.is_full(self, tree: Tree, tags: [Subject]) -> Bool {
   tags.size == @tag_limit and every tag in tags { @needs(tree, tag) }
 }
@@ -178,8 +178,8 @@ pub fn Book.new_tags(self, tree: Tree) -> List<Subject> {
   tags
 }
 
-// Fills the book's places with the tags that keep the most of its own subjects, and then the most
-// routes. On a tree, taking the best one each time gives the best set.
+// Fills the book to its limit with the tags that keep the most of its own subjects, and then the
+// most routes. On a tree, taking the best one each time gives the best set.
 fn Book.most_useful(self, tree: Tree, needed: [Subject], own: Set<Subject>) -> List<Subject> {
   proved require @has_whole_paths(tree), needed.all_distinct(tag => tag)
   proved require @has_needed(tree, needed), @may_have(tree, needed)
@@ -198,7 +198,7 @@ fn Book.most_useful(self, tree: Tree, needed: [Subject], own: Set<Subject>) -> L
 
     earlier: ProofOnly<List<Subject>> = proof_only(picked)
     best = left.find_max_by(tag => @saving(tree, tag, own, kept, earlier))
-      else panic("there are more needed tags than places")
+      else panic("the needed tags are over the limit")
     prove every other in needed {
       @does_as_well(tree, picked + [left[best]], picked + [other])
     } by {

@@ -26,7 +26,7 @@ test "a folded tag becomes its survivor" {
   expect retagged([drumming], 9, max_depth: 1) == [music, play, medicine]
 }
 
-test "an implied tag gives up its place only to save a route" {
+test "an implied tag is given up only to save a route" {
   expect retagged([music, drumming], 4) == [music, drumming, play, therapy]
   expect retagged([music, drumming], 3) == [drumming, play, therapy]
 }

@@ -137,7 +137,7 @@ spec fn Book.is_greedy(self, tree: Tree, needed: [Subject], picked: [Subject]) -
   every at, tag in picked { @is_best_next(tree, needed, picked[..at], tag) }
 }
 
-// No way of filling the places after the first `done` does better than `picked` does.
+// No choice of tags after the first `done` does better than `picked` does.
 proof fn greedy_is_best(
   tree: Tree,
   book: Book,

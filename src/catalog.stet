@@ -42,8 +42,8 @@ pub fn Catalog.new(
 
   // The rows are made from what `migrate` returned, so all of its claims apply to them.
   claim if succeeds {
-    links = result.decisions.mended.with_places(result.decisions.places)
-    identical(result.moved, migrate(links, result.records.books, max_depth))
+    placed = result.decisions.mended.with_places(result.decisions.places)
+    identical(result.moved, migrate(placed, result.records.books, max_depth))
   }
 
   // Browsing finds a book only where it did before, by links that weren't struck.

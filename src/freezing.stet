@@ -4,7 +4,7 @@ import ./trees { Tree }
 
 // Whether the tree is one that a run with these places could save, for some books.
 spec fn could_save(mended: Thesaurus, places: Places, placed: Thesaurus, tree: Tree) -> Bool {
-  placed.is_placed(mended, places)
+  placed.is_with_places(mended, places)
     and tree.is_faithful_to(placed)
     and every subject, _ in places { tree.survives(subject) }
 }
@@ -34,7 +34,7 @@ pub spec data Rerun {
 spec fn Rerun.is_possible(self) -> Bool {
   could_save(@mended, @places, @placed, @first)
     and freezes(@freeze, @first)
-    and @frozen.is_placed(@mended, @freeze)
+    and @frozen.is_with_places(@mended, @freeze)
     and @later.is_faithful_to(@frozen)
     and @later.max_depth == @first.max_depth
 }

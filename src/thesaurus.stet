@@ -12,7 +12,7 @@ pub type Places = Map<Subject, Subject?>
 pub type Thesaurus {
   pub readonly broader: List<List<Subject>>,
   pub readonly narrower: List<List<Subject>>,
-  pub readonly pinned: Set<Subject>,  // These were placed under a parent, so none can be a top.
+  pub readonly placed_under_parent: Set<Subject>,  // None of these can be a top.
 }
   claim @narrower.size == @broader.size <= 1 << 32
   claim every subject: Subject {
@@ -20,7 +20,7 @@ pub type Thesaurus {
       lists(@narrower, parent, subject) == lists(@broader, subject, parent)
     }
   }
-  claim every subject in @pinned {
+  claim every subject in @placed_under_parent {
     subject < @broader.size and @broader[subject].size == 1 and @broader[subject][0] != subject
   }
 
@@ -30,7 +30,7 @@ spec fn lists(links: [List<Subject>], from: Subject, to: Subject) -> Bool {
 
 pub fn Thesaurus.new(take broader: List<List<Subject>>) -> Thesaurus {
   require broader.size <= 1 << 32
-  claim result.broader == old broader and result.pinned.is_empty()
+  claim result.broader == old broader and result.placed_under_parent.is_empty()
 
   var narrower = List.filled(broader.size, List<Subject>())
   for at, parents in broader {
@@ -50,7 +50,7 @@ pub fn Thesaurus.new(take broader: List<List<Subject>>) -> Thesaurus {
     }
   }
 
-  Thesaurus { broader, narrower, pinned: Set() }
+  Thesaurus { broader, narrower, placed_under_parent: Set() }
 }
 
 pub fn Thesaurus.size(self) -> Size { @broader.size }
@@ -90,28 +90,29 @@ pub spec fn Thesaurus.allows(self, places: Places) -> Bool {
   }
 }
 
-pub spec fn Thesaurus.is_placed(self, unplaced: Thesaurus, places: Places) -> Bool {
+pub spec fn Thesaurus.is_with_places(self, unplaced: Thesaurus, places: Places) -> Bool {
   @size() == unplaced.size() and every subject: Subject {
-    @pinned.has(subject) == (places.get(subject) is some(some(_))) and every parent: Subject {
-      @has_link(subject, parent)
-        == if places.get(subject) is some(place) {
-          place == parent
-        } else {
-          unplaced.has_link(subject, parent)
-        }
-    }
+    @placed_under_parent.has(subject) == (places.get(subject) is some(some(_)))
+      and every parent: Subject {
+        @has_link(subject, parent)
+          == if places.get(subject) is some(place) {
+            place == parent
+          } else {
+            unplaced.has_link(subject, parent)
+          }
+      }
   }
 }
 
 // Returns the thesaurus in which each placed subject has only the link that it was given.
 pub fn Thesaurus.with_places(self, places: Places) -> Thesaurus {
   proved require @allows(places)
-  claim result.is_placed(self, places)
+  claim result.is_with_places(self, places)
 
-  var broader = copy @broader, pinned = Set<Subject>()
+  var broader = copy @broader, placed_under_parent = Set<Subject>()
   for at in 0..@size() {
     invariant every it: Subject {
-      pinned.has(it) == (it < at and places.get(it) is some(some(_)))
+      placed_under_parent.has(it) == (it < at and places.get(it) is some(some(_)))
     }
 
     invariant every it: Subject {
@@ -127,11 +128,11 @@ pub fn Thesaurus.with_places(self, places: Places) -> Thesaurus {
     broader[at].clear()
     if place is some(parent) {
       broader[at].push(parent)
-      pinned.add(u32(at))
+      placed_under_parent.add(u32(at))
     }
   }
 
-  Thesaurus { ..Thesaurus(broader), pinned }
+  Thesaurus { ..Thesaurus(broader), placed_under_parent }
 }
 
 // Whether `routes` has just the subjects from which browsing finds a book with these tags, each

@@ -133,7 +133,7 @@ pub proof fn places_add_no_route(
   placed: Thesaurus,
   routes: [Subject],
 ) {
-  require thesaurus.allows(places), placed.is_placed(thesaurus, places)
+  require thesaurus.allows(places), placed.is_with_places(thesaurus, places)
   require thesaurus.has_all_broader(routes)
   claim placed.has_all_broader(routes)
 

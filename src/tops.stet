@@ -30,7 +30,8 @@ pub spec fn is_under(thesaurus: Thesaurus, subject: Subject, tops: [Subject]) ->
 
 // Returns the subjects that have nothing above them, and one from each loop that has no way out.
 pub fn choose_tops(thesaurus: Thesaurus, books: [Book], max_depth: Limit) -> List<Subject> {
-  claim are_tops(thesaurus, result) and every top in result { not thesaurus.pinned.has(top) }
+  claim are_tops(thesaurus, result)
+    and every top in result { not thesaurus.placed_under_parent.has(top) }
 
   entering = count_entering(thesaurus, Loops.of(thesaurus), books)
   firsts = first_tops(thesaurus)
@@ -160,7 +161,7 @@ fn loop_members(thesaurus: Thesaurus, first: Subject, entering: [Int]) -> List<S
   claim every member in result {
     member < thesaurus.size()
       and thesaurus.is_within(first, member)
-      and not thesaurus.pinned.has(member)
+      and not thesaurus.placed_under_parent.has(member)
   }
 
   members = thesaurus.routes_to([first])
@@ -169,7 +170,7 @@ fn loop_members(thesaurus: Thesaurus, first: Subject, entering: [Int]) -> List<S
   }
 
   members
-    .filter(member => not thesaurus.pinned.has(member))
+    .filter(member => not thesaurus.placed_under_parent.has(member))
     .sorted_by(member => (-entering[member], member))
 }
 

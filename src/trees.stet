@@ -67,10 +67,10 @@ pub fn Tree.of(parents: [Subject?], max_depth: Limit) -> Tree? {
   claim if result is some(tree) { tree.parents == parents and tree.max_depth == max_depth }
   claim if all_reach_top(parents, parents.size) { result is not none }
 
-  // A subject's depth is 0 until it's placed, which is always after its parent.
+  // A subject's depth is 0 until it's worked out, which is always after its parent's.
   var depths = List.filled(parents.size, Size(0)), survivors = List.filled(parents.size, u32(0))
   for start in 0..parents.size {
-    invariant are_placed_well(parents, depths, survivors, max_depth)
+    invariant are_right_so_far(parents, depths, survivors, max_depth)
 
     var subject = u32(start), waiting = List<Subject>()
     while depths[start] == 0 {
@@ -81,7 +81,7 @@ pub fn Tree.of(parents: [Subject?], max_depth: Limit) -> Tree? {
       }
 
       if depths[subject] > 0 {
-        subject = waiting.pop() else panic("start is waiting until it's placed")
+        subject = waiting.pop() else panic("start is waiting until it has a depth")
       } else if parents[subject] is some(parent) {
         if depths[parent] > 0 {
           depths[subject] = depths[parent] + 1
@@ -103,7 +103,8 @@ pub fn Tree.of(parents: [Subject?], max_depth: Limit) -> Tree? {
   Tree { parents, depths, survivors, max_depth }
 }
 
-spec fn are_placed_well(
+// Whether each subject that has a depth yet has the right one, and the right survivor.
+spec fn are_right_so_far(
   parents: [Subject?],
   depths: [Size],
   survivors: [Subject],
@@ -179,13 +180,14 @@ pub fn Tree.routes_to(self, tags: [Subject]) -> Set<Subject> {
   routes
 }
 
-// Whether every link in the tree is one of the thesaurus's, and no pinned subject's link is cut.
+// Whether every link in the tree is one of the thesaurus's, and no subject that was placed under a
+// parent is a top.
 pub fn Tree.follows(self, thesaurus: Thesaurus) -> Bool {
   @parents.size == thesaurus.size() and every at, parent in @parents {
     if parent is some(chosen) {
       thesaurus.broader[at].has(chosen)
     } else {
-      not thesaurus.pinned.has(u32(at))
+      not thesaurus.placed_under_parent.has(u32(at))
     }
   }
 }

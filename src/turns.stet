@@ -13,7 +13,7 @@ spec fn Turn.goes_round(self, thesaurus: Thesaurus, tree: Tree) -> Bool {
   thesaurus.has_link(@top, @parent)
     and tree.is_within(@parent, @new_top)
     and @new_top != @top
-    and not thesaurus.pinned.has(@new_top)
+    and not thesaurus.placed_under_parent.has(@new_top)
 }
 
 // Returns whether any loop was turned. No turn changes which subjects are folded, or into what.
@@ -77,7 +77,7 @@ fn turns_of(thesaurus: Thesaurus, tree: Tree, top: Subject) -> List<Turn> {
   for parent in thesaurus.broader[top] {
     if not tree.survives(parent) { continue }
     for new_top in tree.path_from(parent) {
-      if new_top == top or thesaurus.pinned.has(new_top) { continue }
+      if new_top == top or thesaurus.placed_under_parent.has(new_top) { continue }
       turns.push(Turn { top, parent, new_top })
     }
   }
