@@ -4,7 +4,8 @@ part books_lemmas
 import ./thesaurus { Subject, Thesaurus }
 import ./trees { Limit, Tree }
 
-// A book as the old catalog has it. `routes` are the subjects from which browsing found it.
+// A book with its old tags. `routes` are the subjects from which browsing finds it in the thesaurus
+// that it's from. That's the given one at first, and after `Decisions.mend` it has no struck links.
 pub type Book {
   pub readonly tags: List<Subject>,
   pub readonly tag_limit: Limit,
@@ -23,7 +24,7 @@ pub spec fn Book.is_from(self, thesaurus: Thesaurus) -> Bool {
 
 // Whether the routes have the book's tags and all that's above them, each once. They may have more,
 // which the book has through the old links of subjects that have since been placed.
-pub spec fn Book.fits(self, thesaurus: Thesaurus) -> Bool {
+pub spec fn Book.has_all_routes_of(self, thesaurus: Thesaurus) -> Bool {
   @routes.all_distinct(route => route)
     and (every tag in @tags { @routes.has(tag) })
     and thesaurus.has_all_broader(@routes)
@@ -249,7 +250,7 @@ spec fn added_by(tree: Tree, subjects: [Subject], picked: [Subject], tag: Subjec
   tree.count_finding(subjects, picked + [tag]) - tree.count_finding(subjects, picked)
 }
 
-// Returns how many books browsing found under each subject of the old catalog.
+// Returns how many of the books have a route from each subject.
 pub fn count_by_subject(thesaurus: Thesaurus, books: [Book]) -> List<Int> {
   var counts = List.filled(thesaurus.size(), 0)
   for book in books {

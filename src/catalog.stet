@@ -58,7 +58,7 @@ pub fn Catalog.new(
   }
 
   placed = decisions.mended.with_places(decisions.places)
-  prove every book in records.books { book.fits(placed) } by {
+  prove every book in records.books { book.has_all_routes_of(placed) } by {
     places_add_no_route(decisions.mended, decisions.places, placed, book.routes)
   }
 

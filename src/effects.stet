@@ -24,6 +24,8 @@ pub fn lost_routes(
   given_routes: [Subject],
   new_routes: Set<Subject>,
 ) -> List<LostRoute> {
+  // A strike only takes routes away, so equal sizes mean that it took none. That's so for most
+  // books, and saves building two sets for each.
   struck = if given_routes.size == book.routes.size {
     Set<Subject>()
   } else {

@@ -10,7 +10,7 @@ import ./trees { Limit, Tree }
 pub type Migration { pub readonly tree: Tree, pub readonly new_tags: List<List<Subject>> }
 
 pub fn migrate(thesaurus: Thesaurus, books: [Book], max_depth: Limit) -> Migration {
-  proved require every book in books { book.fits(thesaurus) }
+  proved require every book in books { book.has_all_routes_of(thesaurus) }
   claim result.tree.follows(thesaurus) and result.tree.max_depth == max_depth
   claim result.new_tags.size == books.size
 
@@ -75,7 +75,7 @@ spec fn covers(tree: Tree, tags: [Subject], other: [Subject]) -> Bool {
 }
 
 fn retag(thesaurus: Thesaurus, tree: Tree, book: Book) -> List<Subject> {
-  proved require tree.follows(thesaurus) and book.fits(thesaurus)
+  proved require tree.follows(thesaurus) and book.has_all_routes_of(thesaurus)
   claim result.size <= book.tag_limit and book.may_have(tree, result)
   claim loses_only_if_forced(tree, book, result) and wastes_no_tag(tree, book, result)
   claim book.has_best_tags(tree, result)
