@@ -1,8 +1,9 @@
 // Reads the editors' decisions from CSV.
 import unicode
 import ./books { Book }
-import ./input { Problem, Records, Row, Sheet, Terms, refuse_any }
+import ./input { Records, Terms }
 import ./loops { loop_links }
+import ./sheets { Problem, Row, Sheet, refuse_any }
 import ./thesaurus { Link, Places, Subject, Thesaurus }
 import ./trees { Tree }
 

@@ -20,7 +20,7 @@ test "the columns may come in any order and among others, but none may be missin
   expect read_decisions(
     each("", "id,broader", "action,broader", "action,id"),
     terms,
-  ) fails input.Invalid { .. }
+  ) fails sheets.Invalid { .. }
 }
 
 test "every unknown action or id is listed, and every strike of a link that isn't there" {

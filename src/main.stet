@@ -10,6 +10,7 @@ import ./input
 import ./output
 import ./reports
 import ./separators { Separator, refuse_misread_books }
+import ./sheets { Invalid }
 import ./trees { Limit }
 
 const exit_invalid_input: u8 = 1
@@ -96,7 +97,7 @@ fn read_separator(argument: Str) -> Separator {
   fail Stopped { exit_code: exit_bad_option }
 }
 
-fn load<T: Owned>(file: cli.File, parse: fn(Str) -> T fails input.Invalid) -> T {
+fn load<T: Owned>(file: cli.File, parse: fn(Str) -> T fails Invalid) -> T {
   text = io.read_text(file.path()) catch e {
     complain("{e.unquoted()}")
     fail Stopped { exit_code: exit_unreadable }
@@ -105,7 +106,7 @@ fn load<T: Owned>(file: cli.File, parse: fn(Str) -> T fails input.Invalid) -> T 
   parse(text) catch invalid { fail refuse(file, invalid) }
 }
 
-fn refuse(file: cli.File, invalid: input.Invalid, exit_code: u8 = exit_invalid_input) -> Stopped {
+fn refuse(file: cli.File, invalid: Invalid, exit_code: u8 = exit_invalid_input) -> Stopped {
   for problem in invalid.problems { complain("{file.text()}:{problem.line}: {problem.message}") }
   Stopped { exit_code }
 }

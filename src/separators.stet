@@ -1,6 +1,7 @@
 // The rule for --separator: the new catalog has to read back just the ids that were put in a cell.
 import ./catalog { Catalog }
-import ./input { Invalid, Problem, id_separator }
+import ./input { id_separator }
+import ./sheets { Invalid, Problem }
 
 // What goes between a book's ids in books.csv.
 pub type Separator = Text where not it.is_empty() and not it.has('\n') and not it.has('\r')
