@@ -115,7 +115,7 @@ pub fn read_records(text: Str, terms: Terms, usual_limit: Limit) -> Records {
   }
 
   // No record is dropped or changed, and each book has its own row's limit, or else the usual one.
-  claim if succeeds and Sheet.read(text) returns file and file.column("tag_limit") returns column {
+  claim if succeeds and Sheet.read(text) returns file and tag_limit_column(file) returns column {
     identical(result.sheet, file) and every at, row in file.rows {
       tag_limit_in(row, column, usual_limit) == result.books[at].tag_limit
     }
@@ -123,7 +123,7 @@ pub fn read_records(text: Str, terms: Terms, usual_limit: Limit) -> Records {
 
   sheet = Sheet.read(text)
   (id_column, subjects_column) = (sheet.required_column("id"), sheet.required_column("subjects"))
-  limit_column = sheet.column("tag_limit")
+  limit_column = tag_limit_column(sheet)
 
   var problems = List<Problem>(), books = List<Book>()
   ids = sheet.ids(id_column, edit problems)
@@ -229,6 +229,15 @@ fn subjects_in(
   }
 
   subjects.keys()
+}
+
+// Only this column has other spellings, since it's optional and missing it would break a book's
+// limit without a word.
+fn tag_limit_column(sheet: Sheet) -> Size? {
+  sheet.column_where("tag_limit", name => {
+    letters = name.char_list().filter(it => not it.is_space() and it != '-' and it != '_')
+    letters == "taglimit".char_list()
+  })
 }
 
 // Returns none if the row gives a limit that isn't valid.

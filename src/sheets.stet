@@ -49,21 +49,17 @@ pub fn Sheet.read(text: Str) -> Sheet {
   Sheet { header, rows }
 }
 
-pub fn Sheet.column(self, name: Str) -> Size? {
-  names = @header.cells.map(cell => column_name(cell))
-  if names.count(other => other == name) > 1 {
+// A column's name ignores case, and the spaces around it.
+pub fn Sheet.column(self, name: Str) -> Size? { @column_where(name, other => other == name) }
+
+// Finds a column that has several spellings. Each is trimmed and in lower case when it's tested.
+pub fn Sheet.column_where(self, name: Str, is_spelling: fn(Str) -> Bool) -> Size? {
+  names = @header.cells.map(cell => unicode.trim(cell).lower_ascii())
+  if names.count(other => is_spelling(other)) > 1 {
     fail invalid(@header.line, "two columns are called {name}")
   }
 
-  names.find_where(other => other == name)
-}
-
-// The name that a header's cell goes by. Only tag_limit has other spellings, since it's optional
-// and missing it would break a book's limit without a word.
-fn column_name(cell: Str) -> Text {
-  name = unicode.trim(cell).lower_ascii()
-  letters = name.char_list().filter(it => not it.is_space() and it != '-' and it != '_')
-  if letters == "taglimit".char_list() { "tag_limit" } else { name }
+  names.find_where(other => is_spelling(other))
 }
 
 pub fn Sheet.required_column(self, name: Str) -> Size {
