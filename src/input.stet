@@ -156,9 +156,14 @@ pub fn Terms.look_up(self, id: Str, row: Row, edit problems: List<Problem>) -> S
     not problems.is_empty()
   }
 
-  subject = @by_id.get(id) else {
-    problems.push(unknown_subject(row, id))
-    return none
+  look_up(@by_id, id, row, edit problems)
+}
+
+// It takes just the index, since the thesaurus's own ids are looked up before it has any Terms.
+fn look_up(by_id: Map<Text, Subject>, id: Str, row: Row, edit problems: List<Problem>) -> Subject? {
+  subject = by_id.get(id)
+  if subject is none {
+    problems.push(row.problem("the thesaurus has no subject \"{id}\""))
   }
 
   subject
@@ -183,10 +188,6 @@ pub spec fn Records.has_same_rows(self, other: Records) -> Bool {
     and every at, book in @books {
       book.tags == other.books[at].tags and book.tag_limit == other.books[at].tag_limit
     }
-}
-
-fn unknown_subject(row: Row, id: Str) -> Problem {
-  row.problem("the thesaurus has no subject \"{id}\"")
 }
 
 fn ids_in(row: Row, column: Size) -> List<Str> {
@@ -221,11 +222,7 @@ fn subjects_in(
         and every it in listed[..at] { by_id.get(it) is some(found) and subjects.has(found) }
     }
 
-    if by_id.get(id) is some(subject) {
-      subjects.add(subject)
-    } else {
-      problems.push(unknown_subject(row, id))
-    }
+    if look_up(by_id, id, row, edit problems) is some(subject) { subjects.add(subject) }
   }
 
   subjects.keys()
