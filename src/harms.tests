@@ -10,7 +10,7 @@ test "the loss that's measured is the one that the book's new tags give" {
     for at, book in books_of(world) {
       kept = above(as_links(tree.parents), moved.new_tags[at])
       lost = book.routes.filter(route => tree.survives(route) and not kept.has(route))
-      harm = gauge.harm(book, it => if tree.survives(it) { tree.parents[it] } else { none })
+      harm = gauge.harm(book, it => tree.surviving_parent(it))
       expect harm.loss == Loss {
         books: min(lost.size, 1),
         own: lost.count(route => book.own_subjects(tree).has(route)),

@@ -73,8 +73,7 @@ fn Search.new(thesaurus: Thesaurus, books: [Book], start: Tree, edit gauge: Gaug
   proved require start.follows(thesaurus)
   claim identical(result.thesaurus, thesaurus) and identical(result.start, start)
 
-  parents = thesaurus.subjects()
-    .map(subject => if start.survives(subject) { start.parents[subject] } else { none })
+  parents = thesaurus.subjects().map(subject => start.surviving_parent(subject))
   prove every subject: Subject {
     if start.survives(subject) { reaches_top(parents, subject, start.max_depth) }
   } by {

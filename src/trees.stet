@@ -131,6 +131,11 @@ pub fn Tree.survives(self, subject: Subject) -> Bool {
   subject < @depths.size and @depths[subject] <= @max_depth
 }
 
+// Returns a survivor's parent, or none for a top or a folded subject.
+pub fn Tree.surviving_parent(self, subject: Subject) -> Subject? {
+  if @survives(subject) { @parents[subject] } else { none }
+}
+
 // Whether browsing `top` finds what's tagged with `subject`.
 pub spec fn Tree.is_within(self, subject: Subject, top: Subject) -> Bool {
   decreases @depths.get(subject) else 0

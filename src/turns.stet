@@ -58,7 +58,7 @@ fn better_turns(
 ) -> List<Turn> {
   claim every turn in result { turn.top == top and turn.goes_round(thesaurus, tree) }
 
-  loss_now = total_loss(books, affected, edit gauge, it => surviving_parent(tree, it))
+  loss_now = total_loss(books, affected, edit gauge, it => tree.surviving_parent(it))
   if loss_now.books == 0 { return [] }
 
   turns = turns_of(thesaurus, tree, top)
@@ -96,13 +96,9 @@ fn total_loss(
   harm.loss
 }
 
-fn surviving_parent(tree: Tree, subject: Subject) -> Subject? {
-  if tree.survives(subject) { tree.parents[subject] } else { none }
-}
-
 fn Turn.parent_of(self, tree: Tree, subject: Subject) -> Subject? {
   if subject == @new_top { return none }
-  if subject == @top { @parent } else { surviving_parent(tree, subject) }
+  if subject == @top { @parent } else { tree.surviving_parent(subject) }
 }
 
 // Returns none if the turned tree would fold differently, or ought to.
