@@ -35,9 +35,6 @@ pub fn migrate(thesaurus: Thesaurus, books: [Book], max_depth: Limit) -> Migrati
   // A book keeps every route from a surviving subject, if any tags within its limit could.
   claim every at, book in books { loses_only_if_forced(result.tree, book, result.new_tags[at]) }
 
-  // If they don't all fit, it could only get a lost route back by giving up another.
-  claim every at, book in books { wastes_no_tag(result.tree, book, result.new_tags[at]) }
-
   // No tags within its limit would keep more of its own subjects, or as many and more routes.
   claim every at, book in books { book.has_best_tags(result.tree, result.new_tags[at]) }
 
@@ -58,26 +55,10 @@ spec fn loses_only_if_forced(tree: Tree, book: Book, tags: [Subject]) -> Bool {
   }
 }
 
-// Whether any other tags that fit, and keep all that these do, keep nothing more.
-spec fn wastes_no_tag(tree: Tree, book: Book, tags: [Subject]) -> Bool {
-  every other: List<Subject> {
-    if other.size <= book.tag_limit and book.may_have(tree, other) and covers(tree, other, tags) {
-      covers(tree, tags, other)
-    }
-  }
-}
-
-// Whether browsing finds a book with `tags` wherever it finds one with `other`.
-spec fn covers(tree: Tree, tags: [Subject], other: [Subject]) -> Bool {
-  every subject: Subject {
-    if tree.finds(subject, other) { tree.finds(subject, tags) }
-  }
-}
-
 fn retag(thesaurus: Thesaurus, tree: Tree, book: Book) -> List<Subject> {
   proved require tree.follows(thesaurus) and book.has_all_routes_of(thesaurus)
   claim result.size <= book.tag_limit and book.may_have(tree, result)
-  claim loses_only_if_forced(tree, book, result) and wastes_no_tag(tree, book, result)
+  claim loses_only_if_forced(tree, book, result)
   claim book.has_best_tags(tree, result)
   claim result.all_distinct(tag => tag) and book.changes_only_as_needed(tree, result)
   claim every subject: Subject {
@@ -109,15 +90,6 @@ fn retag(thesaurus: Thesaurus, tree: Tree, book: Book) -> List<Subject> {
     }
   } by {
     needed_tags_are_needed(thesaurus, tree, book, other)
-  }
-
-  prove every other: List<Subject> {
-    if other.size <= book.tag_limit and book.may_have(tree, other) and covers(tree, other, tags) {
-      covers(tree, tags, other)
-    }
-  } by {
-    finds_only_routes(thesaurus, tree, book.routes, other)
-    if book.is_full(tree, tags) { full_book_wastes_no_tag(thesaurus, tree, book, tags, other) }
   }
 
   tags

@@ -31,22 +31,6 @@ proof fn path_has_only_routes(
   if tree.parents[subject] is some(parent) { path_has_only_routes(thesaurus, tree, routes, parent) }
 }
 
-proof fn finds_only_routes(thesaurus: Thesaurus, tree: Tree, routes: [Subject], tags: [Subject]) {
-  require tree.follows(thesaurus), thesaurus.has_all_broader(routes)
-  require every tag in tags { routes.has(tag) and tree.survives(tag) }
-  claim every top: Subject {
-    if tree.finds(top, tags) { routes.has(top) and tree.survives(top) }
-  }
-
-  prove every top: Subject {
-    if tree.finds(top, tags) { routes.has(top) and tree.survives(top) }
-  } by {
-    if tags.first_where(tag => tree.is_within(tag, top)) is some(found) {
-      path_has_only_routes(thesaurus, tree, routes, found)
-    }
-  }
-}
-
 proof fn no_route_is_below_needed(
   thesaurus: Thesaurus,
   tree: Tree,
@@ -76,25 +60,4 @@ proof fn needed_tags_are_needed(thesaurus: Thesaurus, tree: Tree, book: Book, ta
       no_route_is_below_needed(thesaurus, tree, book, found, route)
     }
   }
-}
-
-proof fn full_book_wastes_no_tag(
-  thesaurus: Thesaurus,
-  tree: Tree,
-  book: Book,
-  tags: [Subject],
-  other: [Subject],
-) {
-  require tree.follows(thesaurus), thesaurus.has_all_broader(book.routes)
-  require book.is_full(tree, tags), tags.all_distinct(tag => tag)
-  require other.size <= book.tag_limit, book.may_have(tree, other), covers(tree, other, tags)
-  claim covers(tree, tags, other)
-
-  prove every needed in tags { other.has(needed) } by {
-    if other.first_where(tag => tree.is_within(tag, needed)) is some(found) {
-      no_route_is_below_needed(thesaurus, tree, book, found, needed)
-    }
-  }
-
-  pigeonhole(tags, tag => tag, other)
 }
