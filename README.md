@@ -1,11 +1,59 @@
 # subject-tree
 
-Moves a subject thesaurus whose terms have several parents into a strict tree of limited depth. It
-breaks loops, chooses each subject's parent, folds deep subjects upward, and adds tags to books so
-that browsing still finds them. Editors can overrule it, and freeze a tree that they've approved.
+subject-tree helps a library move to a catalog that allows each subject only one parent. In the old
+thesaurus, music therapy can be under both music and medicine, and a reader who browses either one
+finds its books. This program chooses one parent for each subject, and adds subjects to the books'
+records so that readers still find them where they used to. It also breaks accidental loops, and
+reports whatever is lost.
+
+## Moving a catalog
+You give it two CSV files, and the new catalog's two limits.
+
+- `--max-depth` is the most levels that the tree may have. A subject with no parent is a *top*, and
+  has depth 1. A subject that would be too deep is *folded*: it's left out of the tree, and its books
+  go to a subject above it, which is its *survivor*. Every subject in the tree is its own survivor.
+- `--max-tags` is the most subjects, or *tags*, that a book's record may have. A book can have a
+  limit of its own instead.
+
+A book has a *route* from a subject if browsing that subject, with all that's below it, finds the
+book. The program tries to keep every route, and never makes a new one.
+
+### An example
+example/thesaurus.csv lists each subject's parents under `broader`, with `|` between them. Music
+therapy has three. Rhythm and meter are each under the other by mistake, which is a *loop*.
+
+```
+id,name,broader
+arts,Arts,
+music,Music,arts
+rhythm,Rhythm,music|meter
+meter,Meter,rhythm
+medicine,Medicine,
+therapy,Therapy,medicine
+psychology,Psychology,
+music-therapy,Music therapy,music|therapy|psychology
+drum-circles,Drum circles,music-therapy
+```
+
+example/books.csv lists each book's tags under `subjects`. The book b3 may only have two.
+
+```
+id,title,subjects,tag_limit
+b1,Songs on the Ward,music-therapy,
+b2,Drumming Together,drum-circles|meter,
+b3,"Listening, Healing",music-therapy,2
+b4,A History of Harmony,music|arts,
+b5,Keeping Time,rhythm,
+b6,The Talking Cure,therapy|psychology,
+```
+
+Run these commands in this project's folder. The results go in tmp/new, so remove that folder before
+you run it again.
 
     stet build
     tmp/main example/thesaurus.csv example/books.csv --max-depth 3 --max-tags 3 --out tmp/new
+
+The program prints a summary.
 
 ```
 Subjects: 8 in the tree, 1 folded
@@ -20,8 +68,59 @@ Routes: 30 before, 26 after
   lost to tag limits: 2
 ```
 
-A book has a *route* from a subject if browsing that subject, with all that's below it, finds the
-book. A top subject has depth 1. A million books under 100,000 subjects take about 2 min and 600 MB.
+The new tree is in tmp/new/tree.csv. Meter would have had depth 4, so it's folded into rhythm. Music
+therapy is now under psychology alone.
+
+```
+id,name,parent,depth
+arts,Arts,,1
+music,Music,arts,2
+rhythm,Rhythm,music,3
+medicine,Medicine,,1
+therapy,Therapy,medicine,2
+psychology,Psychology,,1
+music-therapy,Music therapy,psychology,2
+drum-circles,Drum circles,music-therapy,3
+```
+
+The new records are in tmp/new/books.csv. The book b1 has gained the tags music and therapy, so
+browsing those still finds it. There was room for only one of them on b3, which loses its routes from
+therapy and medicine. The other two lost routes were from meter, which had found b2 and b5.
+
+```
+id,title,subjects,tag_limit
+b1,Songs on the Ward,music-therapy|music|therapy,
+b2,Drumming Together,drum-circles|rhythm|therapy,
+b3,"Listening, Healing",music-therapy|music,2
+b4,A History of Harmony,music|arts,
+b5,Keeping Time,rhythm,
+b6,The Talking Cure,therapy|psychology,
+```
+
+### What to read afterward
+A run saves seven files. Read these three reports before you load anything.
+
+1. **loops.csv** lists each link that was part of a loop, and whether it was `kept`, `cut`, or
+   `struck` by an editor. Read it first, above all if the summary says to check a loop. Routes through
+   a loop are kept like any others, which can add odd tags until the mistaken link is struck.
+2. **lost_routes.csv** lists each route that a book lost, and whether it was lost to the `depth limit`,
+   the `tag limit` or a `struck link`.
+3. **browsing.csv** has a row for each old subject. It counts the books found `before` and `after`,
+   and those `gained` and `lost`, and says what they were `lost_to`, such as `struck link|tag limit`.
+   It also counts those `kept_by_added_tags`, and those tagged with the subject directly. `gained` is
+   always 0, since it doesn't count the books that a reader finds by following a `see`.
+
+The reports are for spreadsheets, so a cell that could run as a formula gets a `'` before it. If you
+don't like what they show, change a limit or give [decisions](#decisions), and run it again.
+
+The new catalog loads the next three files, and a later run can read the last.
+
+| File | What it holds |
+|-|-|
+| tree.csv | It has each survivor with its parent and depth, in outline order. |
+| books.csv | It has the records, with their new subjects. |
+| cross_references.csv | It has a `see` from each folded subject to its survivor, and a `see also` from a subject to each of its old children that survives but is no longer below it. A survivor takes over the `see also` rows of the subjects folded into it. |
+| freeze.csv | It has the decisions that give this tree again: the run's strikes, and then a `place` for each row of tree.csv. |
 
 ## Input
 The files are UTF-8 CSV with a header row, and have `|` between the ids in a cell.
@@ -38,6 +137,8 @@ other spelling, such as `tag limits` or `max_tags`, is just another column. book
 header as it was written.
 
 ## Decisions
+Editors can overrule the program in a third file, which is given as `--decisions FILE`.
+
 ```
 action,id,broader
 strike,rhythm,meter
@@ -65,26 +166,11 @@ decisions, and the routes lost to struck links.
 To keep a tree that's been approved, pass its run's freeze.csv as `--decisions`. The same thesaurus
 and depth limit then give the same tree.csv, whatever the books and tag limits.
 
-## Output
-`--out` names a new or empty folder, inside one that exists. It gets all of these files, or none.
-An empty one is replaced, so it can't be `.` or a link. A full folder, a file, a link or a missing
-parent is refused once the inputs have been found valid, before the move is worked out. Other trouble,
-such as a full disk, a parent that you can't write to or an empty folder that's someone else's, only
-shows when the results are saved.
-
-| File | What it holds |
-|-|-|
-| tree.csv | Each surviving subject with its parent and depth, in outline order |
-| cross_references.csv | A `see` from each folded subject to its survivor, and a `see also` from a subject to each of its old children that survives but is no longer below it. A survivor takes over the `see also` rows of the subjects folded into it |
-| books.csv | The records, with their new subjects |
-| freeze.csv | The run's strikes, and then a `place` for each row of tree.csv |
-| browsing.csv | For each old subject, the books found `before` and `after`, those `gained` and `lost`, what they were `lost_to` (such as `struck link\|tag limit`), those `kept_by_added_tags`, and those tagged with it directly |
-| lost_routes.csv | Each route that a book lost, and whether to a `struck link`, the `depth limit` or the `tag limit` |
-| loops.csv | Each link that was part of a loop, and whether it was `kept`, `cut` or `struck` |
-
-The last three are for spreadsheets, so a cell that could run as a formula gets a `'` before it.
-Read loops.csv first. Routes through a loop are kept like any others, which can add odd tags.
-Striking the mistaken link stops that.
+## Options and exit codes
+`--out` names a new or empty folder, inside one that exists. It gets all seven files, or none. It
+can't be `.` or a link. A full folder, a file, a link or a missing parent is refused once the inputs
+have been found valid, before the move is worked out. Other trouble, such as a full disk or a parent
+that you can't write to, only shows when the results are saved.
 
 `--separator TEXT` puts TEXT between a book's ids in the `subjects` cells of books.csv, in place of
 `|`. It's used just as it's given, so `--separator "; "` writes `jazz; dance`, and `--separator ","`
@@ -98,12 +184,15 @@ Many loaders split at `;` or `,` and trim. So one of those with spaces before or
 `"; "`, is refused whenever the bare mark would be. Any other separator is only checked as a whole:
 `" / "` is accepted with the id `AC/DC`, which a loader that splits at `/` would misread.
 
-It exits with 1 if an input is invalid, and lists the problems by line. It exits with 2 for a bad
-option or a file that can't be read as text, and with 3 if the results can't be saved. If only the
-summary can't be printed, the results are saved, and it exits with 101, or 141 for a closed pipe.
 Giving an option twice is a bad option, even with the same value, so put all decisions in one file.
 
+The program exits with 1 if an input is invalid, and lists the problems by line. It exits with 2 for a
+bad option or a file that can't be read as text, and with 3 if the results can't be saved. If only the
+summary can't be printed, the results are saved, and it exits with 101, or 141 for a closed pipe.
+
 ## How it decides
+A book's *own subjects* are the survivors that its old tags lead to.
+
 1. **Loops.** A loop that leads up to another subject hangs from there. One that leads nowhere gets
    a top: whichever of its unplaced subjects would have the fewest routes folded away.
 2. **Folding.** A subject is folded only if its shortest way down from a top is too long.
@@ -132,10 +221,23 @@ Find the loop's links in loops.csv. `strike,science,lasers` mends it, and drops 
 `place,science,` makes science a top, and keeps those routes, by added tags if need be. The count isn't
 what a mend would save, since some of those subjects may be too deep anyway.
 
+## Known limits
+- An empty `--out` folder is replaced, so it loses its group and mode. Someone else's is refused at
+  the save, with the words "it already exists". A new folder avoids both.
+- A freeze doesn't fix where a folded subject leads. With other books, it may lead to another of its
+  nearest survivors.
+- A file that isn't UTF-8 is refused with no line number, and a byte-order mark isn't kept.
+- The search makes one change at a time, so it misses a better tree that takes two at once, and a
+  higher depth limit can, rarely, lose more. No subject is folded to save a route, even one that has
+  no books.
+- The time depends on how tangled the thesaurus is. With 30,000 subjects and 100,000 books, a run took
+  7 s at 1.3 parents a subject, and 87 s at 1.8. A million books under 100,000 lightly tangled subjects
+  take about 2 min and 600 MB.
+
 ## What's proved
-These hold for every run that succeeds, whatever its thesaurus, books and decisions. A struck link
-counts as if it had never been there. In the rules for the tree, a placed subject has only the link
-that it was given.
+Stet's prover has shown that these rules hold for every run that succeeds, whatever its thesaurus,
+books and decisions. A struck link counts as if it had never been there. In the rules for the tree, a
+placed subject has only the link that it was given.
 
 **The tree**
 - It has no loops, and each unplaced subject's parent was one of its old parents.
@@ -143,9 +245,8 @@ that it was given.
 - A subject is a top only if it had nothing above it, or is the one top of a loop with no way out.
 - A subject is folded only if every way down to it from the chosen tops is over the depth limit.
 
-**The books.** A book's "own subjects" are the survivors that its old tags lead to. "Other tags" are
-any that fit its limit in the chosen tree, and put it under no new subject. Another tree might lose
-less, as an example in NOTES.md shows.
+**The books.** "Other tags" are any that fit a book's limit in the chosen tree, and put it under no
+new subject. Another tree might lose less, since the search makes one change at a time.
 - No book appears under a subject that it couldn't be reached from before.
 - No book has more tags than its limit, a repeated tag, or a tag for a folded subject.
 - A book keeps every route from a surviving subject, if any other tags could.
@@ -189,6 +290,8 @@ Three things hold because the program checks its own answer on every run:
   it. If it would, nothing is saved. `|` is proved never to.
 
 ## What's only tested
+Tests check the following on examples and on random inputs, and no proof covers them.
+
 - That each loop's top and each subject's parent are as good as described above, and how ties break.
 - That a strike gives the very same tree, cross-references and books as deleting the link would.
 - That a strike of a missing link and a circle of places are refused, and what each refusal lists.

@@ -6,8 +6,29 @@ example=$(dirname "$0")/../example
 run() { "$PROGRAM" "$example/thesaurus.csv" "$example/books.csv" --max-depth 3 --max-tags 3 "$@"; }
 
 run --out new > summary
-grep -qx '  check the loop at "rhythm": 1 folded in or below it' summary
-grep -qx 'Routes: 30 before, 26 after' summary
+diff - summary <<'END'
+Subjects: 8 in the tree, 1 folded
+Loops broken: 1
+  check the loop at "rhythm": 1 folded in or below it
+Books: 6 in all, 3 with added tags, 3 with lost routes
+Tags added: 4
+Routes: 30 before, 26 after
+  gained: 0
+  kept by added tags: 8
+  lost to the depth limit: 2
+  lost to tag limits: 2
+END
+diff - new/tree.csv <<'END'
+id,name,parent,depth
+arts,Arts,,1
+music,Music,arts,2
+rhythm,Rhythm,music,3
+medicine,Medicine,,1
+therapy,Therapy,medicine,2
+psychology,Psychology,,1
+music-therapy,Music therapy,psychology,2
+drum-circles,Drum circles,music-therapy,3
+END
 diff - new/books.csv <<'END'
 id,title,subjects,tag_limit
 b1,Songs on the Ward,music-therapy|music|therapy,
