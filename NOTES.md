@@ -1,8 +1,5 @@
 # Notes
 
-## Open questions
-None.
-
 ## Rules that must always hold
 A book has a *route* from a subject if browsing that subject, with all that's below it, finds the book.
 Rules 1 to 8 are about the thesaurus without its struck links. In 6 and 7, a placed subject has only
@@ -28,48 +25,44 @@ the link that it was given. No decision excuses a loop, a broken limit or a book
 12. A refused run leaves `--out` and the folder around it as they were.
 
 ## Other rules
-- A loss is judged in the chosen tree. The search stops when no change of one subject's parent, or of
-  one loop's top, would do better, so it misses what takes two changes at once. Take a chain a, b, c, d
-  from the top down, with d also under b, and e under d and c. At depth 4, a book on d with one tag
-  loses c, which moving both d and e would keep.
-- No subject is folded to save a route, even one that has no books.
-- `gained` is always 0. It doesn't count the books that a reader finds by following a `see`.
-- A route through a loop is kept, by an added tag if need be, unless it needs a struck link.
-- A book that's at its limit may give up a cataloger's tag that a narrower one implies.
-- A book's own subjects keep their order and come before its added tags. A repeated tag counts once.
-- A book that comes with more tags than its limit is cut to the limit, like any other.
-- Between tags that would keep equally much, the one nearest the book's old tags wins.
-- Between a loop's tops that would fold equally little, the one where the most books come into the
-  loop wins, and then the first in the file. It only gives way to save routes, and not to save tags.
-- Places don't change what a loop is, or what's below it, for the summary's warnings. So a loop that's
-  been placed under a parent is still listed. Equal counts go in the thesaurus's order.
-- A warning shows a control character in an id as U+FFFD, so that it stays on one line.
-- A subject whose only broader subject is itself is a top.
-- A subject starts under its shallowest parent: of several, the one with the most books, and then the
-  first listed. It stays there unless another parent is better for its books, or is as good and is
-  below the one that it has. A subject with no books never moves.
-- A folded subject stays under that first parent too, so it leads to one of its nearest survivors.
-- Ids are compared exactly, once the spaces around them are trimmed.
-- In the name of the `tag_limit` column, any white space counts as a space, even a no-break space or a
-  line break. Only `-` counts as a hyphen.
-- Empty entries in a list of ids are skipped. A book may have no subjects, and a file may have no rows.
-- Columns may share a name, unless it's one that the program reads.
+**Input**
+- Ids are compared exactly, once the spaces around them are trimmed. In a list of ids, an empty entry
+  is skipped and a repeat counts once. A book may have no subjects, and a file may have no rows.
+- Columns may share a name, unless it's one that the program reads. In the name of the `tag_limit`
+  column, any white space counts as a space, even a no-break space or a line break, and only `-`
+  counts as a hyphen.
 - A file's broken CSV is reported before its other problems, the thesaurus before the books, and the
   books before the decisions. An unusable `--out` comes next, and then a too-deep place or a split id.
-- A decision's `broader` is one id, and not a list. A subject can't be placed under itself, even if
-  it lists itself.
 - Every row with a mistake of its own is listed, even a repeated one. A place that's in a circle, or
   is too deep, is listed once, at its first line.
-- A loop's top isn't chosen to save a placed subject, so a place is refused as too deep even if another
-  top would have saved it. Placing that top settles it.
-- When a loop's top is chosen, a book counts under every subject that it has a route from, even by a
-  placed subject's old link. That link itself isn't counted as a way into the loop.
-- A subject may be placed under a parent whose link to it is struck, if that parent is still above it
-  another way. loops.csv still marks the link `struck`.
-- freeze.csv fixes tree.csv alone. A folded subject with several nearest survivors may lead to another
-  of them when the books change.
-- A separator is judged by the cells that would be saved. An id that holds it, or its `;` or `,`, does
-  no harm if it's folded, or is on no book.
-- A loader is taken to split from the left, so `::` is refused where `a:` comes before another id.
-- Only plain spaces count as the spaces around a `;` or `,`. With a tab, it's another separator.
-- The argument after `--separator` is its TEXT even if it starts with a dash. It has to be UTF-8.
+- A decision's `broader` is one id, and not a list. A subject can't be placed under itself, even if it
+  lists itself. It may be placed under a parent whose link to it is struck, if that parent is still
+  above it another way, and loops.csv still marks the link `struck`.
+
+**The tree**
+- A subject whose only broader subject is itself is a top.
+- Between a loop's tops that would fold equally little, the one where the most books come into the
+  loop wins, and then the first in the file. A placed subject's old link counts for the routes that
+  would be folded, but not as a way into the loop.
+- A loop's top isn't chosen to save tags, or to save a placed subject. So a place is refused as too
+  deep even if another top would have saved it. Placing that top settles it.
+- A subject starts under its shallowest parent: of several, the one with the most books, and then the
+  first listed. It stays there unless another parent is better for its books, or is as good and is
+  below the one that it has. A subject that has no books never moves. Nor does a folded one, so it
+  leads to one of its nearest survivors.
+
+**The books**
+- A book's own subjects keep their order, and come before its added tags. Between tags that would keep
+  equally much, the one nearest its old tags wins.
+- A book that comes with more tags than its limit is cut to the limit, like any other.
+
+**The summary's warnings**
+- Places don't change what a loop is, or what's below it, so a loop that's been placed under a parent
+  is still listed. Equal counts go in the thesaurus's order.
+- A control character in an id is shown as U+FFFD, so that the warning stays on one line.
+
+**The separator**
+- It's judged by the cells that would be saved, so an id that's folded or is on no book does no harm.
+  A loader is taken to split from the left, so `::` is refused where `a:` comes before another id.
+- The argument after `--separator` is its TEXT even if it starts with a dash, and has to be UTF-8. Only
+  plain spaces count as the spaces around a `;` or `,`. With a tab, it's another separator.
