@@ -46,8 +46,9 @@ proof fn any_member_can_be_top(thesaurus: Thesaurus, tops: [Subject], others: [S
       }
     }
   } by {
-    // The way up goes from one top, through the two that replace them, to the other.
     above_top_is_below(thesaurus, tops, tops[high], others[high])
+
+    // The way up goes from one top, through the two that replace them, to the other.
     within_both(thesaurus, tops[low], others[low], others[high])
     within_both(thesaurus, tops[low], others[high], tops[high])
   }
