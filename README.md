@@ -290,7 +290,7 @@ Three things hold because the program checks its own answer on every run:
   it. If it would, nothing is saved. `|` is proved never to.
 
 ## What's only tested
-Tests check the following on examples and on random inputs, and no proof covers them.
+Tests check the following, and no proof covers them.
 
 - That each loop's top and each subject's parent are as good as described above, and how ties break.
 - That a strike gives the very same tree, cross-references and books as deleting the link would.
